@@ -1,0 +1,6 @@
+#!/bin/sh
+# Runs the built program, $PROGRAM, in an empty folder.
+set -eu
+
+"$PROGRAM" --town 1 < /dev/null > out
+grep -qF '[Y]' out
