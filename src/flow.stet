@@ -1,5 +1,6 @@
 // The steam in the pipes during one round. The rules about capacity and junctions are claims on
 // Flow, so they hold however the routes were chosen.
+import ./firms { Firm }
 import ./grid { Junction }
 import ./pipes { Pipe }
 import ./routes { Hop, Route }
@@ -62,6 +63,10 @@ pub fn Flow.idle(pipes: [Pipe]) -> Flow {
     pipes.map(pipe => Line { pipe, steam: 0, from: pipe.street.first, to: pipe.street.second })
   Flow { lines, loads: [] }
 }
+
+pub fn Flow.sent_by(self, firm: Firm) -> Int { @loads.count(load => load.firm == firm) }
+
+pub fn Flow.warm_at(self, junction: Junction) -> Int { @loads.count(load => load.end == junction) }
 
 // Every passage that could take one more load.
 pub fn Flow.open_hops(self) -> List<Hop> {

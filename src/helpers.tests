@@ -1,7 +1,9 @@
 // Short ways for tests to write junctions, streets, pipes and towns.
+import random
 import ./firms { Firm }
 import ./grid { Junction, Street }
 import ./pipes { Gauge, Pipe }
+import ./town { Houses, Town }
 
 pub fn at(name: Str) -> Junction { grid.parse_junction(name) else panic("no such junction") }
 
@@ -12,4 +14,22 @@ pub fn street(name: Str) -> Street {
 
 pub fn pipe(name: Str, owner: Firm, gauge: Gauge = :narrow) -> Pipe {
   Pipe { street: street(name), gauge, owner }
+}
+
+// A town with your boiler at B2, Ember's at F2 and Flint's at D5.
+pub fn town_with(blocks: [(Str, Houses)]) -> Town {
+  var made = Town { boilers: [at("B2"), at("F2"), at("D5")], houses: [0; grid.junction_count] }
+  for (name, houses) in blocks { made.houses[at(name)] = houses }
+  made
+}
+
+// Pipes of every kind, in some `tenths` of the streets.
+pub fn random_pipes(seed: Int, tenths: Int) -> List<Pipe> {
+  var rng = random.new(seed), laid = List<Pipe>()
+  for place in grid.streets {
+    if rng.below(10) >= tenths { continue }
+    laid.push(Pipe { street: place, gauge: Gauge.all[rng.below(2)], owner: Firm.all[rng.below(3)] })
+  }
+
+  laid
 }

@@ -1,0 +1,136 @@
+// Decides where the steam goes in one round. Loads go out one at a time, and each takes the
+// cheapest route that any firm still has to any cold house.
+import ./firms { Firm, Order }
+import ./flow { Flow, is_open }
+import ./grid { Junction }
+import ./pipes { Pipe }
+import ./routes { Hop, Route, is_walk, walk_cost }
+import ./town { Town }
+
+// The loads that a boiler makes each round.
+pub const boiler_steam = 14
+
+// What a house pays for a load.
+pub const fare = 8
+
+// The firm has steam left, and this walk could take it to a cold house at a profit.
+spec fn is_possible(town: Town, flow: Flow, firm: Firm, walk: [Hop], end: Junction) -> Bool {
+  flow.sent_by(firm) < boiler_steam
+    and flow.warm_at(end) < town.houses[end]
+    and is_walk(walk, town.boiler(firm), end)
+    and (every hop in walk { is_open(flow.lines, hop) })
+    and walk_cost(walk, firm) < fare
+}
+
+// No possible delivery costs less than this.
+spec fn is_floor(town: Town, flow: Flow, firm: Firm, cost: Int) -> Bool {
+  every walk: List<Hop> {
+    every end: Junction {
+      if is_possible(town, flow, firm, walk, end) { cost <= walk_cost(walk, firm) }
+    }
+  }
+}
+
+pub fn route_steam(town: Town, pipes: [Pipe], order: Order) -> Flow {
+  claim result.lines.map(line => line.pipe) == pipes
+
+  // Each load makes a profit, and no firm had a cheaper way to warm a house when it was sent.
+  claim before Flow.send(so_far, load) {
+    is_possible(town, so_far, load.firm, load.hops, load.end)
+      and every firm: Firm { is_floor(town, so_far, firm, load.cost) }
+  }
+
+  // No house is left cold that one more load could warm at a profit.
+  claim every firm: Firm { is_floor(town, result, firm, fare) }
+
+  // Steam comes only from its firm's boiler, which sends no more than it makes.
+  claim every load in result.loads { load.start == town.boiler(load.firm) and load.cost < fare }
+  claim every firm: Firm { result.sent_by(firm) <= boiler_steam }
+
+  // No house is sold steam twice.
+  claim every junction: Junction { result.warm_at(junction) <= town.houses[junction] }
+
+  var flow = Flow.idle(pipes)
+  loop {
+    invariant flow.lines.map(line => line.pipe) == pipes
+    invariant every load in flow.loads { load.start == town.boiler(load.firm) and load.cost < fare }
+    invariant every firm: Firm { flow.sent_by(firm) <= boiler_steam }
+    invariant every junction: Junction { flow.warm_at(junction) <= town.houses[junction] }
+
+    load = next_load(town, flow, order) else return flow
+    flow.send(load)
+  }
+}
+
+// A tie goes to the firm that comes first in the order.
+fn next_load(town: Town, flow: Flow, order: Order) -> Route? {
+  claim if result is some(load) {
+    is_possible(town, flow, load.firm, load.hops, load.end) and load.start == town.boiler(load.firm)
+  }
+
+  claim every firm: Firm { is_floor(town, flow, firm, result?.cost else fare) }
+
+  open = flow.open_hops()
+  var best: Route? = none
+  for done, firm in order {
+    invariant if best is some(load) {
+      is_possible(town, flow, load.firm, load.hops, load.end)
+        and load.start == town.boiler(load.firm)
+    }
+
+    invariant every earlier in order[..done] { is_floor(town, flow, earlier, best?.cost else fare) }
+
+    load = cheapest_load(town, flow, firm, open) else continue
+    if load.cost < (best?.cost else fare) { best = load }
+  }
+
+  best
+}
+
+// A tie goes to the house that comes first in reading order.
+fn cheapest_load(town: Town, flow: Flow, firm: Firm, open: [Hop]) -> Route? {
+  proved require every hop: Hop { open.has(hop) == is_open(flow.lines, hop) }
+  claim if result is some(load) {
+    is_possible(town, flow, firm, load.hops, load.end)
+      and load.firm == firm
+      and load.start == town.boiler(firm)
+  }
+
+  claim is_floor(town, flow, firm, result?.cost else fare)
+
+  if flow.sent_by(firm) >= boiler_steam { return none }
+  found = routes.cheapest_routes(firm, town.boiler(firm), open)
+  var best: Route? = none
+  for done, entry in found {
+    invariant if best is some(load) {
+      is_possible(town, flow, firm, load.hops, load.end)
+        and load.firm == firm
+        and load.start == town.boiler(firm)
+    }
+
+    invariant every passed in found[..done] {
+      if passed is some(route) and flow.warm_at(route.end) < town.houses[route.end] {
+        (best?.cost else fare) <= route.cost
+      }
+    }
+
+    route = entry else continue
+    if route.cost < (best?.cost else fare) and flow.warm_at(route.end) < town.houses[route.end] {
+      best = route
+    }
+  }
+
+  prove every walk: List<Hop> {
+    every end: Junction {
+      if is_possible(town, flow, firm, walk, end) {
+        routes.reaches(found, end, walk_cost(walk, firm))
+      }
+    }
+  } by {
+    if is_possible(town, flow, firm, walk, end) {
+      routes.no_walk_is_cheaper(found, firm, town.boiler(firm), open, walk, end)
+    }
+  }
+
+  best
+}
