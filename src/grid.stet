@@ -13,9 +13,21 @@ pub data Street { first: Junction, second: Junction }
 
 pub const junctions: List<Junction> = List.filled_by(junction_count, at => Junction(at))
 
-pub const streets: List<Street> = junctions.flat_map(first => {
-  junctions[first..].filter_map(second => street_between(first, second))
-})
+pub const streets: List<Street> = all_streets()
+
+fn all_streets() -> List<Street> {
+  claim every street: Street { result.has(street) }
+
+  var found = List<Street>()
+  for first in 0..junction_count {
+    invariant every street: Street { street.first >= first or found.has(street) }
+
+    if (first + 1) % columns != 0 { found.push(Street { first, second: first + 1 }) }
+    if first + columns < junction_count { found.push(Street { first, second: first + columns }) }
+  }
+
+  found
+}
 
 pub fn junction_at(column: Int, row: Int) -> Junction {
   require 0 <= column < columns and 0 <= row < rows

@@ -11,6 +11,7 @@ pub type Frost = Int where 0 <= it <= deepest_frost
 data Patch { street: Street, frost: Frost }
 
 pub type Ground { patches: List<Patch> }
+  claim every street: Street { @patches.map(patch => patch.street).has(street) }
 
 // The layers that melt in a round, by how far away the nearest heat is. With none near, one forms.
 table Heat | melts: Int {
@@ -27,6 +28,8 @@ pub fn Ground.at_start(town: Town) -> Ground {
 }
 
 pub fn Ground.frost_at(self, street: Street) -> Frost {
+  claim never panics
+
   patch =
     @patches.first_where(patch => patch.street == street) else panic("each street has a patch")
   patch.frost

@@ -35,7 +35,7 @@ spec fn tolls_to(firm: Firm, sender: Firm, hops: [Hop]) -> Int {
   if firm != sender { hops.count(hop => hop.owner == firm) * toll } else { 0 }
 }
 
-spec fn records(account: Account, firm: Firm, loads: [Route]) -> Bool {
+pub spec fn records(account: Account, firm: Firm, loads: [Route]) -> Bool {
   account.warm_houses == loads.count(load => load.firm == firm)
     and account.pumping
       == loads.sum(load => if load.firm == firm { load.hops.size * pumping_cost } else { 0 })

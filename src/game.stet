@@ -1,0 +1,130 @@
+// The state of a game, and the one way that it changes: by playing a round.
+import ./auction { Bid, is_one_per_firm }
+import ./firms { Firm, Order, firm_count }
+import ./flow { Flow }
+import ./grid { Street }
+import ./ground { Frost, Ground }
+import ./ledger { Ledger, records }
+import ./dispatch
+import ./pipes { Pipe }
+import ./town { Town }
+
+pub const round_count = 15
+pub const starting_coins = 60
+
+// What happened in one round.
+pub data Round { bids: List<Bid>, winners: List<Bid>, ledger: Ledger }
+
+pub type Game {
+  pub readonly town: Town,
+  pub readonly ground: Ground,
+  pub readonly pipes: List<Pipe> = [],
+  pub readonly flow: Flow,  // This is the latest round's.
+  pub readonly history: List<Round> = [],
+  purses: [Int; firm_count] = [starting_coins; firm_count],
+}
+  // Nobody is ever in debt.
+  claim every coins in @purses { coins >= 0 }
+  // No street has two pipes.
+  claim are_apart(@pipes)
+
+spec fn are_apart(pipes: [Pipe]) -> Bool {
+  every j in 0..pipes.size {
+    every i in 0..j { pipes[i].street != pipes[j].street }
+  }
+}
+
+pub type Refusal = taken(Firm) | frozen(Frost) | below_price | unaffordable
+
+pub fn Game.new(take town: Town) -> Game {
+  Game { ground: Ground.at_start(town), town, flow: Flow.idle([]) }
+}
+
+pub fn Game.coins(self, firm: Firm) -> Int { @purses[Int(firm)] }
+
+// The number of the round that's played next, from 1.
+pub fn Game.round(self) -> Size { @history.size + 1 }
+
+pub fn Game.rounds_left(self) -> Int { round_count - @history.size }
+
+pub fn Game.is_over(self) -> Bool { @rounds_left() <= 0 }
+
+pub fn Game.order(self) -> Order { firms.order_in(@round()) }
+
+// The firms with the most coins.
+pub fn Game.leaders(self) -> List<Firm> {
+  Firm.all.filter(firm => Firm.all.all(other => @coins(other) <= @coins(firm)))
+}
+
+// The street is thawed and empty, and the bidder has the coins, which cover the pipe's price.
+pub spec fn Game.allows(self, bid: Bid) -> Bool {
+  @ground.frost_at(bid.pipe.street) == 0
+    and (every pipe in @pipes { pipe.street != bid.pipe.street })
+    and bid.pipe.gauge.price <= bid.price <= @coins(bid.pipe.owner)
+}
+
+pub fn Game.pipe_in(self, street: Street) -> Pipe? {
+  @pipes.first_where(pipe => pipe.street == street)
+}
+
+pub fn Game.refusal(self, bid: Bid) -> Refusal? {
+  claim (result is none) == @allows(bid)
+
+  street = bid.pipe.street
+  if @pipe_in(street) is some(pipe) { return :taken(pipe.owner) }
+  if not @ground.is_thawed(street) { return :frozen(@ground.frost_at(street)) }
+  if bid.price < bid.pipe.gauge.price { return :below_price }
+  if bid.price > @coins(bid.pipe.owner) { return :unaffordable }
+  none
+}
+
+spec fn spent_by(firm: Firm, winners: [Bid]) -> Int {
+  winners.sum(bid => if bid.pipe.owner == firm { bid.price } else { 0 })
+}
+
+// The winners dig, the steam flows, the firms are paid, and then the ground thaws or freezes.
+pub fn Game.play_round(edit self, bids: [Bid]) {
+  proved require not @is_over() and is_one_per_firm(bids)
+  proved require every bid in bids { @allows(bid) }
+  claim @history.size == old @history.size + 1
+  claim @history.last() is some(round)
+    and (every winner in round.winners { bids.has(winner) })
+    and @pipes == old @pipes + round.winners.map(winner => winner.pipe)
+
+  // A firm's coins change by what it earned, tolls included, and by a bid only if that won.
+  claim @history.last() is some(round) and every firm: Firm {
+    account = round.ledger.account(firm)
+    records(account, firm, @flow.loads)
+      and @coins(firm)
+        == (old self).coins(firm) + account.earnings() - spent_by(firm, round.winners)
+  }
+
+  claim @ground == (old @ground).after(@town, @flow)
+
+  order = @order()
+  winners = auction.winners(bids, order)
+  pipes = @pipes + winners.map(winner => winner.pipe)
+  flow = dispatch.route_steam(@town, pipes, order)
+  ledger = Ledger.of(flow)
+
+  var purses = @purses
+  for done, winner in winners {
+    invariant every firm: Firm {
+      purses[Int(firm)] == @coins(firm) - spent_by(firm, winners[..done]) and purses[Int(firm)] >= 0
+    }
+
+    invariant every later in done..winners.size {
+      purses[Int(winners[later].pipe.owner)] >= winners[later].price
+    }
+
+    purses[Int(winner.pipe.owner)] -= winner.price
+  }
+
+  for firm in Firm.all { purses[Int(firm)] += ledger.account(firm).earnings() }
+
+  @purses = purses
+  @ground = @ground.after(@town, flow)
+  @pipes = pipes
+  @flow = flow
+  @history.push(Round { bids, winners, ledger })
+}
