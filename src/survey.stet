@@ -1,0 +1,116 @@
+// Estimates what a trench would earn and open up, by trying it on a copy of the town. It supposes
+// that nobody else digs, and sees nothing that isn't on the map.
+import ./auction { Bid }
+import ./dispatch { boiler_steam, fare, route_steam }
+import ./firms { Firm }
+import ./flow { Flow }
+import ./game { Game }
+import ./grid { Junction, Street }
+import ./ground { deepest_frost }
+import ./ledger { Ledger }
+import ./pipes { Gauge, Pipe }
+import ./routes { Route }
+
+// A survey looks ahead enough rounds for the weakest heat to melt the deepest frost.
+const horizon = deepest_frost
+
+// Cold houses that a firm could warm with one more trench, and what they'd earn it each round.
+pub data Lead { junction: Junction, houses: Int, gain: Int }
+
+// Gains are in coins a round, compared with leaving the street alone.
+pub data Estimate {
+  pipe: Pipe,
+  houses: Int,  // The change in how many houses the digger warms.
+  gain: Int,
+  others_gain: Int,
+  thaws: Int,          // The empty streets that only this pipe's heat would thaw.
+  lead: Lead?,         // The best that this opens up for the digger.
+  others_lead: Lead?,  // The best that it opens up for a competitor.
+}
+
+// How the town would fare with some set of pipes.
+data Outlook { flow: Flow, ledger: Ledger, diggable: List<Street> }
+
+// Estimates every pipe that the firm could lay now.
+pub fn survey(game: Game, firm: Firm) -> List<Estimate> {
+  claim every estimate in result {
+    estimate.pipe.owner == firm and game.allows(lowest_bid(estimate.pipe))
+  }
+
+  choices = grid.streets
+    .flat_map(street => Gauge.all.map(gauge => Pipe { street, gauge, owner: firm }))
+    .filter(pipe => pipe.owner == firm and game.refusal(lowest_bid(pipe)) is none)
+  now = outlook(game, game.pipes)
+  choices.map(pipe => estimate(game, now, pipe))
+}
+
+pub fn lowest_bid(pipe: Pipe) -> Bid { Bid { pipe, price: pipe.gauge.price } }
+
+fn estimate(game: Game, now: Outlook, pipe: Pipe) -> Estimate {
+  claim result.pipe == pipe
+
+  then = outlook(game, game.pipes + [pipe])
+  firm = pipe.owner
+  others = Firm.all.filter(other => other != firm)
+  Estimate {
+    pipe,
+    houses: then.flow.sent_by(firm) - now.flow.sent_by(firm),
+    gain: gain(now, then, firm),
+    others_gain: others.sum(other => gain(now, then, other)),
+    thaws: then.diggable.count(street => not now.diggable.has(street)),
+    lead: new_lead(game, now, then, firm),
+    others_lead: others
+      .filter_map(other => new_lead(game, now, then, other))
+      .max_by(lead => lead.gain),
+  }
+}
+
+fn outlook(game: Game, pipes: [Pipe]) -> Outlook {
+  flow = route_steam(game.town, pipes, game.order())
+  var ground = game.ground
+  for _ in 0..horizon { ground = ground.after(game.town, flow) }
+  diggable = grid.streets.filter(street => {
+    ground.is_thawed(street) and not pipes.any(pipe => pipe.street == street)
+  })
+
+  Outlook { ledger: Ledger.of(flow), flow, diggable }
+}
+
+fn gain(now: Outlook, then: Outlook, firm: Firm) -> Int {
+  then.ledger.account(firm).earnings() - now.ledger.account(firm).earnings()
+}
+
+// The best lead that's better than any that the firm already had to the same houses.
+fn new_lead(game: Game, now: Outlook, then: Outlook, firm: Firm) -> Lead? {
+  known = leads(game, now, firm)
+  leads(game, then, firm)
+    .filter(lead => not known.any(had => had.junction == lead.junction and had.gain >= lead.gain))
+    .max_by(lead => lead.gain)
+}
+
+fn leads(game: Game, view: Outlook, firm: Firm) -> List<Lead> {
+  reach = routes.cheapest_routes(firm, game.town.boiler(firm), view.flow.open_hops())
+  steam = boiler_steam - view.flow.sent_by(firm)
+  var found = List<Lead>()
+  for street in view.diggable {
+    for (from, junction) in [(street.first, street.second), (street.second, street.first)] {
+      route = reach[from] else continue
+      cold = game.town.houses[junction] - view.flow.warm_at(junction)
+      houses = loads_that_fit(view.flow, route, min(cold, steam))
+      margin = fare - route.cost - routes.pumping_cost
+      if houses > 0 and margin > 0 { found.push(Lead { junction, houses, gain: houses * margin }) }
+    }
+  }
+
+  found
+}
+
+fn loads_that_fit(flow: Flow, route: Route, wanted: Int) -> Int {
+  var loads = wanted
+  for hop in route.hops {
+    line = flow.lines[hop.line]
+    loads = min(loads, line.pipe.gauge.capacity - line.steam)
+  }
+
+  loads
+}
