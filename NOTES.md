@@ -8,8 +8,8 @@ SPEC.md is a brief, so these were decided here.
   street wins it, and the losers pay nothing.
 - **Must a trench touch the digger's own pipes?** No. Thawed ground is open to everybody, which is
   what makes leaking heat a risk.
-- **Cheapest for whom?** Steam goes out a load at a time, each by the cheapest path that any firm
-  still has. Earlier loads aren't moved to make room, so the round's total may not be the least.
+- **Cheapest for whom?** The firms take turns to send one load, each by its own cheapest open path.
+  Earlier loads aren't moved to make room, so the round's total cost may not be the least possible.
 
 ## Rules that must always hold
 1. No pipe carries more than its capacity.

@@ -1,5 +1,5 @@
-// Decides where the steam goes in one round. Loads go out one at a time, and each takes the
-// cheapest route that any firm still has to any cold house.
+// Decides where the steam goes in one round. The firms take turns to send one load, each by its
+// own cheapest route to any cold house.
 import ./firms { Firm, Order }
 import ./flow { Flow, is_open }
 import ./grid { Junction }
@@ -34,62 +34,45 @@ spec fn is_floor(town: Town, flow: Flow, firm: Firm, cost: Int) -> Bool {
 pub fn route_steam(town: Town, pipes: [Pipe], order: Order) -> Flow {
   claim result.lines.map(line => line.pipe) == pipes
 
-  // Each load makes a profit, and no firm had a cheaper way to warm a house when it was sent.
+  // Each load makes a profit, and its firm had no cheaper way to warm a house when it was sent.
   claim before Flow.send(so_far, load) {
     is_possible(town, so_far, load.firm, load.hops, load.end)
-      and every firm: Firm { is_floor(town, so_far, firm, load.cost) }
+      and is_floor(town, so_far, load.firm, load.cost)
   }
 
   // No house is left cold that one more load could warm at a profit.
   claim every firm: Firm { is_floor(town, result, firm, fare) }
 
-  // Steam comes only from its firm's boiler, which sends no more than it makes.
-  claim every load in result.loads { load.start == town.boiler(load.firm) and load.cost < fare }
-  claim every firm: Firm { result.sent_by(firm) <= boiler_steam }
-
-  // No house is sold steam twice.
-  claim every junction: Junction { result.warm_at(junction) <= town.houses[junction] }
+  claim is_within_limits(town, result)
 
   var flow = Flow.idle(pipes)
   loop {
-    invariant flow.lines.map(line => line.pipe) == pipes
-    invariant every load in flow.loads { load.start == town.boiler(load.firm) and load.cost < fare }
-    invariant every firm: Firm { flow.sent_by(firm) <= boiler_steam }
-    invariant every junction: Junction { flow.warm_at(junction) <= town.houses[junction] }
+    invariant flow.lines.map(line => line.pipe) == pipes and is_within_limits(town, flow)
 
-    load = next_load(town, flow, order) else return flow
-    flow.send(load)
+    var has_sent = false
+    for done, firm in order {
+      invariant flow.lines.map(line => line.pipe) == pipes and is_within_limits(town, flow)
+      invariant has_sent or every idle in order[..done] { is_floor(town, flow, idle, fare) }
+
+      load = cheapest_load(town, flow, firm) else continue
+      flow.send(load)
+      has_sent = true
+    }
+
+    if not has_sent { return flow }
   }
 }
 
-// A tie goes to the firm that comes first in the order.
-fn next_load(town: Town, flow: Flow, order: Order) -> Route? {
-  claim if result is some(load) {
-    is_possible(town, flow, load.firm, load.hops, load.end) and load.start == town.boiler(load.firm)
-  }
-
-  claim every firm: Firm { is_floor(town, flow, firm, result?.cost else fare) }
-
-  open = flow.open_hops()
-  var best: Route? = none
-  for done, firm in order {
-    invariant if best is some(load) {
-      is_possible(town, flow, load.firm, load.hops, load.end)
-        and load.start == town.boiler(load.firm)
-    }
-
-    invariant every earlier in order[..done] { is_floor(town, flow, earlier, best?.cost else fare) }
-
-    load = cheapest_load(town, flow, firm, open) else continue
-    if load.cost < (best?.cost else fare) { best = load }
-  }
-
-  best
+// Steam comes only from its firm's boiler, which sends no more than it makes. It's never sold at a
+// loss, and no house buys it twice.
+spec fn is_within_limits(town: Town, flow: Flow) -> Bool {
+  (every load in flow.loads { load.start == town.boiler(load.firm) and load.cost < fare })
+    and (every firm: Firm { flow.sent_by(firm) <= boiler_steam })
+    and (every junction: Junction { flow.warm_at(junction) <= town.houses[junction] })
 }
 
 // A tie goes to the house that comes first in reading order.
-fn cheapest_load(town: Town, flow: Flow, firm: Firm, open: [Hop]) -> Route? {
-  proved require every hop: Hop { open.has(hop) == is_open(flow.lines, hop) }
+fn cheapest_load(town: Town, flow: Flow, firm: Firm) -> Route? {
   claim if result is some(load) {
     is_possible(town, flow, firm, load.hops, load.end)
       and load.firm == firm
@@ -99,6 +82,7 @@ fn cheapest_load(town: Town, flow: Flow, firm: Firm, open: [Hop]) -> Route? {
   claim is_floor(town, flow, firm, result?.cost else fare)
 
   if flow.sent_by(firm) >= boiler_steam { return none }
+  open = flow.open_hops()
   found = routes.cheapest_routes(firm, town.boiler(firm), open)
   var best: Route? = none
   for done, entry in found {

@@ -12,21 +12,17 @@ const between_boilers = [
   pipe("E2-F2", :ember),
 ]
 
-test "houses buy from whoever can reach them most cheaply" {
-  town = town_with([("C2", 1), ("E2", 2)])
-  expect sellers(route_steam(town, between_boilers, you_first)) == [:you, :ember, :ember]
+test "the firms take turns, starting with the one that has precedence" {
+  town = town_with([("D2", 3)])
+  expect sellers(route_steam(town, between_boilers, you_first)) == [:you, :ember, :you]
+  expect sellers(route_steam(town, between_boilers, ember_first)) == [:ember, :you, :ember]
 }
 
-test "a tie goes to the firm with precedence" {
-  town = town_with([("D2", 2)])
-  expect sellers(route_steam(town, between_boilers, you_first)) == [:you, :you]
-  expect sellers(route_steam(town, between_boilers, ember_first)) == [:ember, :ember]
-}
-
-test "when the cheapest pipe is full, a dearer firm gets the rest" {
-  town = town_with([("C2", 2), ("D2", 3)])
-  expect sellers(route_steam(town, between_boilers, you_first))
-    == [:you, :you, :you, :ember, :ember]
+test "a firm borrows pipes once its own customers are warm" {
+  town = town_with([("C2", 1), ("E2", 3)])
+  flow = route_steam(town, between_boilers, you_first)
+  expect sellers(flow) == [:you, :ember, :you, :ember]
+  expect flow.loads.map(load => load.cost) == [1, 1, 4, 1]
 }
 
 test "a boiler runs out of steam" {
@@ -74,17 +70,21 @@ test "each load is as cheap as trying every path would make it" {
   loads = route_steam(town, laid, order).loads
 
   var steam = List.filled(laid.size, 0), cold = town.houses.map(houses => Int(houses))
-  for turn in 0..=loads.size {
-    offers = order
-      .filter(firm => loads[..turn].count(load => load.firm == firm) < 14)
-      .map(firm => (firm, cheapest_by_trial(laid, steam, cold, firm, town.boiler(firm), 0)))
-      .filter(offer => offer.1 < 8)
-    expect loads.get(turn).map(load => (load.firm, load.cost)) == offers.min_by(offer => offer.1)
+  var sent = 0
+  for _ in 0..14 {
+    for firm in order {
+      cost = cheapest_by_trial(laid, steam, cold, firm, town.boiler(firm), 0)
+      if cost >= 8 { continue }
+      load = loads[sent]
+      expect load.firm == firm and load.cost == cost
 
-    load = loads.get(turn) else break
-    cold[load.end] -= 1
-    for hop in load.hops {
-      steam[hop.line] += if hop.from < hop.to { 1 } else { -1 }
+      sent += 1
+      cold[load.end] -= 1
+      for hop in load.hops {
+        steam[hop.line] += if hop.from < hop.to { 1 } else { -1 }
+      }
     }
   }
+
+  expect sent == loads.size
 }
