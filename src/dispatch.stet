@@ -5,19 +5,19 @@ import ./flow { Flow, is_open }
 import ./grid { Junction }
 import ./pipes { Pipe }
 import ./routes { Hop, Route, is_walk, walk_cost }
-import ./town { Town }
+import ./town { Town, yard }
 
 // The loads that a boiler makes each round.
-pub const boiler_steam = 14
+pub const boiler_steam = 12
 
 // What a house pays for a load.
-pub const fare = 8
+pub const fare = 14
 
 // The firm has steam left, and this walk could take it to a cold house at a profit.
 spec fn is_possible(town: Town, flow: Flow, firm: Firm, walk: [Hop], end: Junction) -> Bool {
   flow.sent_by(firm) < boiler_steam
     and flow.warm_at(end) < town.houses[end]
-    and is_walk(walk, town.boiler(firm), end)
+    and is_walk(walk, yard, end)
     and (every hop in walk { is_open(flow.lines, hop) })
     and walk_cost(walk, firm) < fare
 }
@@ -63,10 +63,10 @@ pub fn route_steam(town: Town, pipes: [Pipe], order: Order) -> Flow {
   }
 }
 
-// Steam comes only from its firm's boiler, which sends no more than it makes. It's never sold at a
+// Steam comes only from the yard, and a boiler sends no more than it makes. It's never sold at a
 // loss, and no house buys it twice.
 spec fn is_within_limits(town: Town, flow: Flow) -> Bool {
-  (every load in flow.loads { load.start == town.boiler(load.firm) and load.cost < fare })
+  (every load in flow.loads { load.start == yard and load.cost < fare })
     and (every firm: Firm { flow.sent_by(firm) <= boiler_steam })
     and (every junction: Junction { flow.warm_at(junction) <= town.houses[junction] })
 }
@@ -74,22 +74,20 @@ spec fn is_within_limits(town: Town, flow: Flow) -> Bool {
 // A tie goes to the house that comes first in reading order.
 fn cheapest_load(town: Town, flow: Flow, firm: Firm) -> Route? {
   claim if result is some(load) {
-    is_possible(town, flow, firm, load.hops, load.end)
-      and load.firm == firm
-      and load.start == town.boiler(firm)
+    is_possible(town, flow, firm, load.hops, load.end) and load.firm == firm and load.start == yard
   }
 
   claim is_floor(town, flow, firm, result?.cost else fare)
 
   if flow.sent_by(firm) >= boiler_steam { return none }
   open = flow.open_hops()
-  found = routes.cheapest_routes(firm, town.boiler(firm), open)
+  found = routes.cheapest_routes(firm, yard, open)
   var best: Route? = none
   for done, entry in found {
     invariant if best is some(load) {
       is_possible(town, flow, firm, load.hops, load.end)
         and load.firm == firm
-        and load.start == town.boiler(firm)
+        and load.start == yard
     }
 
     invariant every passed in found[..done] {
@@ -112,7 +110,7 @@ fn cheapest_load(town: Town, flow: Flow, firm: Firm) -> Route? {
     }
   } by {
     if is_possible(town, flow, firm, walk, end) {
-      routes.no_walk_is_cheaper(found, firm, town.boiler(firm), open, walk, end)
+      routes.no_walk_is_cheaper(found, firm, yard, open, walk, end)
     }
   }
 

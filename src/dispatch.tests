@@ -5,58 +5,64 @@ const ember_first: Order = [:ember, :flint, :you]
 
 fn sellers(flow: Flow) -> List<Firm> { flow.loads.map(load => load.firm) }
 
-const between_boilers = [
-  pipe("B2-C2", :you),
-  pipe("C2-D2", :you),
-  pipe("D2-E2", :ember),
-  pipe("E2-F2", :ember),
-]
-
 test "the firms take turns, starting with the one that has precedence" {
-  town = town_with([("D2", 3)])
-  expect sellers(route_steam(town, between_boilers, you_first)) == [:you, :ember, :you]
-  expect sellers(route_steam(town, between_boilers, ember_first)) == [:ember, :you, :ember]
+  town = town_with([("D2", 2)])
+  laid = [pipe("D2-D3", :flint)]
+  expect sellers(route_steam(town, laid, you_first)) == [:you, :ember]
+  expect sellers(route_steam(town, laid, ember_first)) == [:ember, :flint]
 }
 
-test "a firm borrows pipes once its own customers are warm" {
-  town = town_with([("C2", 1), ("E2", 3)])
-  flow = route_steam(town, between_boilers, you_first)
-  expect sellers(flow) == [:you, :ember, :you, :ember]
-  expect flow.loads.map(load => load.cost) == [1, 1, 4, 1]
+test "a firm borrows pipes once the houses on its own are warm" {
+  town = town_with([("C3", 1), ("E3", 3)])
+  flow = route_steam(town, [pipe("C3-D3", :ember), pipe("D3-E3", :you)], ember_first)
+  expect sellers(flow) == [:ember, :flint, :you, :ember]
+  expect flow.loads.map(load => load.cost) == [1, 4, 1, 4]
 }
 
-test "a boiler runs out of steam" {
-  town = town_with([("A2", 3), ("C2", 3), ("B1", 3), ("B3", 3), ("A1", 3)])
-  laid = ["A2-B2", "B2-C2", "B1-B2", "B2-B3", "A1-B1"].map(name => pipe(name, :you, :wide))
-  flow = route_steam(town, laid, you_first)
-  expect flow.loads.size == 14 and flow.warm_at(at("A1")) == 2
+test "steam goes round a full pipe" {
+  town = town_with([("D2", 3), ("D1", 3)])
+  direct = [pipe("D2-D3", :you), pipe("D1-D2", :you, :wide)]
+  expect route_steam(town, direct, you_first).loads.size == 5
+
+  bypass = ["C3-D3", "C2-C3", "C2-D2"].map(name => pipe(name, :flint))
+  expect route_steam(town, direct[..] + bypass, you_first).loads.size == 6
+}
+
+test "the boilers run out of steam" {
+  laid = grid.streets.map(street => Pipe { street, gauge: :wide, owner: :you })
+  flow = route_steam(Town { houses: [3; grid.junction_count] }, laid, you_first)
+  expect Firm.all.map(firm => flow.sent_by(firm)) == [12, 12, 12]
 }
 
 test "no steam is sent where tolls would eat the whole fare" {
-  town = town_with([("A4", 1), ("A5", 1)])
-  laid = ["A2-B2", "A2-A3", "A3-A4", "A4-A5"].map(name => pipe(name, :flint))
-  expect route_steam(town, laid, you_first).loads.map(load => load.end) == [at("A4")]
+  town = town_with([("A3", 2), ("A4", 2)])
+  laid = ["C3-D3", "B3-C3", "A3-B3", "A3-A4"].map(name => pipe(name, :flint))
+  flow = route_steam(town, laid, you_first)
+  expect sellers(flow) == [:you, :ember, :flint, :flint]
+  expect flow.loads.map(load => load.end) == ["A3", "A3", "A4", "A4"].map(at)
 }
 
-// Tries every path from `here`, by the README's rules. `steam` has the loads in each pipe, as a
-// negative number if they go north or west.
+// Tries every way to go on from the junctions `passed`, by the README's rules. `steam` has the
+// loads in each pipe, as a negative number if they go north or west.
 fn cheapest_by_trial(
   laid: [Pipe],
   steam: [Int],
   cold: [Int],
   firm: Firm,
-  here: Int,
+  passed: [Int],
   spent: Int,
 ) -> Int {
-  if spent >= 8 or cold[here] > 0 { return min(spent, 8) }
-  var least = 8
+  here = passed[passed.size - 1]
+  if spent >= 14 or cold[here] > 0 { return min(spent, 14) }
+  var least = 14
   for line, tried in laid {
     if here != tried.street.first and here != tried.street.second { continue }
     carried = if here == tried.street.first { steam[line] } else { -steam[line] }
-    if carried < 0 or carried == (if tried.gauge is :wide { 7 } else { 3 }) { continue }
+    if carried < 0 or carried == (if tried.gauge is :wide { 12 } else { 5 }) { continue }
     there = tried.street.first + tried.street.second - here
-    cost = if tried.owner == firm { 1 } else { 2 }
-    least = min(least, cheapest_by_trial(laid, steam, cold, firm, there, spent + cost))
+    if passed.has(there) { continue }
+    cost = if tried.owner == firm { 1 } else { 4 }
+    least = min(least, cheapest_by_trial(laid, steam, cold, firm, passed + [there], spent + cost))
   }
 
   least
@@ -71,10 +77,10 @@ test "each load is as cheap as trying every path would make it" {
 
   var steam = List.filled(laid.size, 0), cold = town.houses.map(houses => Int(houses))
   var sent = 0
-  for _ in 0..14 {
+  for _ in 0..12 {
     for firm in order {
-      cost = cheapest_by_trial(laid, steam, cold, firm, town.boiler(firm), 0)
-      if cost >= 8 { continue }
+      cost = cheapest_by_trial(laid, steam, cold, firm, [Int(at("D3"))], 0)
+      if cost >= 14 { continue }
       load = loads[sent]
       expect load.firm == firm and load.cost == cost
 

@@ -1,4 +1,4 @@
-// The three competitors. `letter` marks a firm's boiler, pipes and customers on the map.
+// The three competitors. `letter` marks a firm's pipes and customers on the map.
 pub table Firm | title: Str | letter: Str {
   you          | "You"      | "Y"
   ember        | "Ember"    | "E"

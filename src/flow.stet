@@ -8,6 +8,8 @@ import ./routes { Hop, Route }
 // A pipe and the loads that it carries, which all go the same way.
 pub data Line { pipe: Pipe, steam: Size, from: Junction, to: Junction }
 
+pub fn Line.room(self) -> Int { @pipe.gauge.capacity - @steam }
+
 // A load is the steam that warms one house for one round, and is recorded as the route it took.
 pub type Flow { pub readonly lines: List<Line>, pub readonly loads: List<Route> }
   // No pipe carries more than its capacity.

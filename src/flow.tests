@@ -9,11 +9,11 @@ fn Flow.try_to_send(edit self, from: Str, to: Str) -> Bool {
 
 test "a route takes as many loads as its narrowest pipe" {
   var flow = Flow.idle([pipe("A1-B1", :you, :wide), pipe("B1-C1", :ember, :narrow)])
-  for _ in 0..3 { expect flow.try_to_send("A1", "C1") }
+  for _ in 0..5 { expect flow.try_to_send("A1", "C1") }
   expect not flow.try_to_send("A1", "C1")
-  for _ in 0..4 { expect flow.try_to_send("A1", "B1") }
+  for _ in 0..7 { expect flow.try_to_send("A1", "B1") }
   expect not flow.try_to_send("A1", "B1")
-  expect flow.lines.map(line => line.steam) == [7, 3]
+  expect flow.lines.map(line => line.steam) == [12, 5]
 }
 
 test "the first load decides which way a pipe runs" {

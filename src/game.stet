@@ -9,7 +9,7 @@ import ./dispatch
 import ./pipes { Pipe }
 import ./town { Town }
 
-pub const round_count = 15
+pub const round_count = 12
 pub const starting_coins = 60
 
 // What happened in one round.
@@ -37,7 +37,7 @@ spec fn are_apart(pipes: [Pipe]) -> Bool {
 pub type Refusal = taken(Firm) | frozen(Frost) | below_price | unaffordable
 
 pub fn Game.new(take town: Town) -> Game {
-  Game { ground: Ground.at_start(town), town, flow: Flow.idle([]) }
+  Game { ground: Ground.at_start(), town, flow: Flow.idle([]) }
 }
 
 pub fn Game.coins(self, firm: Firm) -> Int { @purses[Int(firm)] }
@@ -99,7 +99,7 @@ pub fn Game.play_round(edit self, bids: [Bid]) {
         == (old self).coins(firm) + account.earnings() - spent_by(firm, round.winners)
   }
 
-  claim @ground == (old @ground).after(@town, @flow)
+  claim @ground == (old @ground).after(@flow)
 
   order = @order()
   winners = auction.winners(bids, order)
@@ -123,7 +123,7 @@ pub fn Game.play_round(edit self, bids: [Bid]) {
   for firm in Firm.all { purses[Int(firm)] += ledger.account(firm).earnings() }
 
   @purses = purses
-  @ground = @ground.after(@town, flow)
+  @ground = @ground.after(flow)
   @pipes = pipes
   @flow = flow
   @history.push(Round { bids, winners, ledger })

@@ -1,9 +1,9 @@
 // The frost under each street. Heat belongs to nobody: it melts the same whoever leaked it.
 import ./flow { Flow }
 import ./grid { Street }
-import ./town { Town }
+import ./town { yard }
 
-pub const deepest_frost = 3
+pub const deepest_frost = 4
 
 // Layers of frost. A street can be dug only when it has none.
 pub type Frost = Int where 0 <= it <= deepest_frost
@@ -21,10 +21,10 @@ table Heat | melts: Int {
 }
 
 // The boilers have been alight for two rounds when the game begins.
-pub fn Ground.at_start(town: Town) -> Ground {
+pub fn Ground.at_start() -> Ground {
   idle = Flow.idle([])
   frozen = Ground { patches: grid.streets.map(street => Patch { street, frost: deepest_frost }) }
-  frozen.after(town, idle).after(town, idle)
+  frozen.after(idle).after(idle)
 }
 
 pub fn Ground.frost_at(self, street: Street) -> Frost {
@@ -37,20 +37,20 @@ pub fn Ground.frost_at(self, street: Street) -> Frost {
 
 pub fn Ground.is_thawed(self, street: Street) -> Bool { @frost_at(street) == 0 }
 
-// Heat leaks from every boiler, and from both ends of every pipe that carries steam.
-fn has_heat_within(town: Town, flow: Flow, street: Street, reach: Int) -> Bool {
-  town.boilers.any(boiler => street.distance_to(boiler) <= reach) or flow.lines.any(line => {
+// Heat leaks from the yard, and from both ends of every pipe that carries steam.
+fn has_heat_within(flow: Flow, street: Street, reach: Int) -> Bool {
+  street.distance_to(yard) <= reach or flow.lines.any(line => {
     line.steam > 0 and min(street.distance_to(line.from), street.distance_to(line.to)) <= reach
   })
 }
 
-fn heat_at(town: Town, flow: Flow, street: Street) -> Heat {
-  if has_heat_within(town, flow, street, 0) { return :touching }
-  if has_heat_within(town, flow, street, 1) { :near } else { :far }
+fn heat_at(flow: Flow, street: Street) -> Heat {
+  if has_heat_within(flow, street, 0) { return :touching }
+  if has_heat_within(flow, street, 1) { :near } else { :far }
 }
 
 // The ground after one round of this flow.
-pub fn Ground.after(self, town: Town, flow: Flow) -> Ground {
+pub fn Ground.after(self, flow: Flow) -> Ground {
   claim result.patches.map(patch => patch.street) == @patches.map(patch => patch.street)
 
   // A working pipe melts two layers under the streets that meet it, and one under the next ones.
@@ -61,18 +61,17 @@ pub fn Ground.after(self, town: Town, flow: Flow) -> Ground {
     }
   }
 
-  // A street with no working pipe or boiler that near is frozen.
+  // A street with neither a working pipe nor the yard that near is frozen.
   claim every at, was in @patches {
     if result.patches[at].frost == 0 {
-      (any boiler in town.boilers { was.street.distance_to(boiler) <= 1 })
-        or any line in flow.lines {
-          line.steam > 0
-            and min(was.street.distance_to(line.from), was.street.distance_to(line.to)) <= 1
-        }
+      was.street.distance_to(yard) <= 1 or any line in flow.lines {
+        line.steam > 0
+          and min(was.street.distance_to(line.from), was.street.distance_to(line.to)) <= 1
+      }
     }
   }
 
-  Ground { patches: @patches.map(patch => patch.under(heat_at(town, flow, patch.street))) }
+  Ground { patches: @patches.map(patch => patch.under(heat_at(flow, patch.street))) }
 }
 
 fn Patch.under(self, heat: Heat) -> Patch {

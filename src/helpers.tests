@@ -16,9 +16,9 @@ pub fn pipe(name: Str, owner: Firm, gauge: Gauge = :narrow) -> Pipe {
   Pipe { street: street(name), gauge, owner }
 }
 
-// A town with your boiler at B2, Ember's at F2 and Flint's at D5.
+// A town with only these houses. Its yard is at D3, as always.
 pub fn town_with(blocks: [(Str, Houses)]) -> Town {
-  var made = Town { boilers: [at("B2"), at("F2"), at("D5")], houses: [0; grid.junction_count] }
+  var made = Town { houses: [0; grid.junction_count] }
   for (name, houses) in blocks { made.houses[at(name)] = houses }
   made
 }

@@ -43,12 +43,16 @@ pub spec fn records(account: Account, firm: Firm, loads: [Route]) -> Bool {
     and account.tolls_received == loads.sum(load => tolls_to(firm, load.firm, load.hops))
 }
 
+spec fn is_in_profit(account: Account) -> Bool {
+  account.warm_houses * fare >= account.pumping + account.tolls_paid and account.tolls_received >= 0
+}
+
 pub fn Ledger.of(flow: Flow) -> Ledger {
   claim every firm: Firm { records(result.account(firm), firm, flow.loads) }
 
   // Selling steam never costs a firm money.
   claim if every load in flow.loads { load.cost < fare } {
-    every firm: Firm { result.account(firm).earnings() >= 0 }
+    every firm: Firm { is_in_profit(result.account(firm)) }
   }
 
   var accounts = [Account {}; firm_count]
@@ -56,10 +60,7 @@ pub fn Ledger.of(flow: Flow) -> Ledger {
     invariant are_tolls_balanced(accounts)
     invariant every firm: Firm { records(accounts[Int(firm)], firm, flow.loads[..done]) }
     invariant if every sent in flow.loads { sent.cost < fare } {
-      every account in accounts {
-        account.warm_houses * fare >= account.pumping + account.tolls_paid
-          and account.tolls_received >= 0
-      }
+      every account in accounts { is_in_profit(account) }
     }
 
     edit seller = accounts[Int(load.firm)]

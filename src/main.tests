@@ -6,7 +6,7 @@ fn with_tool(scene: fn()) { scenarios.run(main, autostart: false, scene) }
 test "a town's number decides its map" with scenarios {
   with_tool(() => {
     first = run_command("--town 1")
-    expect first.exit_code == 0 and first.stdout.contains("[Y]")
+    expect first.exit_code == 0 and first.stdout.contains("[###]")
     expect run_command("--town 1") == first
     expect run_command("--town 2") != first
   })

@@ -1,7 +1,6 @@
 // Draws the town as lines of text.
-import ./firms { Firm }
 import ./grid { Junction, column_letter, columns, junction_at, rows }
-import ./town { Town }
+import ./town { Town, yard }
 
 const margin = "  "
 const junction_width = 5
@@ -21,10 +20,7 @@ fn row_of(label: Str, cell: fn(Int) -> Text) -> Text {
 }
 
 fn junction_cell(town: Town, junction: Junction) -> Text {
-  if Firm.all.first_where(firm => town.boiler(firm) == junction) is some(firm) {
-    return centered("[{firm.letter}]")
-  }
-
+  if junction == yard { return "[###]" }
   houses = town.houses[junction]
   centered(if houses == 0 { "+" } else { "({"o".repeat(houses)})" })
 }

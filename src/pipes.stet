@@ -3,8 +3,8 @@ import ./grid { Street }
 
 // `capacity` is in loads of steam a round, and `price` is the least that a firm may bid.
 pub table Gauge | capacity: Int | price: Int {
-  narrow        | 3             | 20
-  wide          | 7             | 35
+  narrow        | 5             | 20
+  wide          | 12            | 35
 }
 
 pub data Pipe { street: Street, gauge: Gauge, owner: Firm }

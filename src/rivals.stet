@@ -4,10 +4,11 @@ import ./auction { Bid }
 import ./firms { Firm }
 import ./game { Game }
 import ./pipes { Gauge }
+import ./routes
 import ./survey { Estimate, Lead, lowest_bid }
 
 // Each of these is a percentage.
-// - hope: how much of a lead the firm expects to get.
+// - hope: how much of the future business the firm expects to get.
 // - envy: how much of its competitors' gains it counts as its own loss.
 // - nerve: how much of a trench's worth it adds to its bid when a competitor may want that street.
 table Temper | hope: Int | envy: Int | nerve: Int {
@@ -21,6 +22,9 @@ table temper_of(firm: Firm) -> Temper {
   :ember => :eager
   :flint => :grasping
 }
+
+// The rounds that it usually takes for the pipes to reach beyond a new one.
+const traffic_delay = 3
 
 // The firm's bid for this round, or none if no trench would pay for itself.
 pub fn choose_bid(game: Game, firm: Firm) -> Bid? {
@@ -48,7 +52,9 @@ fn favorite(game: Game, firm: Firm, temper: Temper) -> Estimate? {
 
 // The coins that a trench should bring in over the remaining rounds, less its price.
 fn worth(estimate: Estimate, temper: Temper, rounds: Int) -> Int {
-  own = estimate.gain * rounds + lead_worth(estimate.lead, rounds) * temper.hope / 100
+  later_tolls = estimate.traffic * routes.toll * max(rounds - traffic_delay, 0)
+  own = estimate.gain * rounds
+    + (lead_worth(estimate.lead, rounds) + later_tolls) * temper.hope / 100
   theirs =
     estimate.others_gain * rounds + lead_worth(estimate.others_lead, rounds) * temper.hope / 100
   own - theirs * temper.envy / 100 - estimate.pipe.gauge.price

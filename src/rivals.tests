@@ -1,38 +1,48 @@
 import ./game { starting_coins }
 import ./helpers { pipe, town_with }
+import ./pipes { Pipe }
 import ./town { Town }
 
-test "a rival digs toward the most houses, at the list price if nobody else wants the street" {
-  game = Game.new(town_with([("F1", 1), ("G2", 3), ("A2", 3), ("C5", 3)]))
-  expect choose_bid(game, :ember) == lowest_bid(pipe("F2-G2", :ember))
+fn all_in(game: Game, name: Str, firm: Firm) -> Bid {
+  Bid { pipe: pipe(name, firm), price: game.coins(firm) }
+}
+
+fn pipe_chosen(game: Game, firm: Firm) -> Pipe? { choose_bid(game, firm)?.pipe }
+
+test "a rival digs toward the most houses" {
+  expect pipe_chosen(Game.new(town_with([("D2", 1), ("E3", 3)])), :ember) == pipe("D3-E3", :ember)
 }
 
 test "a rival digs a trench that earns nothing yet, for what it opens up" {
-  game = Game.new(town_with([("F4", 3)]))
-  expect choose_bid(game, :ember) == lowest_bid(pipe("F2-F3", :ember))
+  expect pipe_chosen(Game.new(town_with([("F3", 3)])), :ember) == pipe("D3-E3", :ember)
 }
 
 test "a rival pays for a wide pipe when more houses lie beyond" {
-  game = Game.new(town_with([("F3", 3), ("F4", 3), ("A2", 3), ("C5", 3)]))
-  expect choose_bid(game, :ember) == lowest_bid(pipe("F2-F3", :ember, :wide))
+  game = Game.new(town_with([("E3", 3), ("F3", 3), ("F2", 3), ("F4", 3), ("G3", 3)]))
+  expect pipe_chosen(game, :ember) == pipe("D3-E3", :ember, :wide)
 }
 
 test "a rival raises its bid for a street that another firm wants" {
-  game = Game.new(town_with([("G2", 3)]))
-  expect choose_bid(game, :ember) is some(bid)
-    and bid.pipe == pipe("F2-G2", :ember)
+  expect choose_bid(Game.new(town_with([("E3", 3)])), :ember) is some(bid)
+    and bid.pipe == pipe("D3-E3", :ember)
     and bid.price > Gauge.narrow.price
 }
 
+test "a rival bids the list price for a street that only it can afford" {
+  var game = Game.new(town_with([("E3", 3)]))
+  game.play_round([all_in(game, "C3-D3", :you), all_in(game, "D2-D3", :flint)])
+  expect choose_bid(game, :ember) == lowest_bid(pipe("D3-E3", :ember))
+}
+
 test "a rival passes when a pipe can't pay for itself before spring" {
-  var game = Game.new(town_with([("G2", 1)]))
+  var game = Game.new(town_with([("E3", 1)]))
   while game.rounds_left() > 1 { game.play_round([]) }
   expect choose_bid(game, :ember) is none
 }
 
 test "a rival that has spent everything passes" {
-  var game = Game.new(town_with([("G2", 3)]))
-  game.play_round([Bid { pipe: pipe("F1-F2", :ember), price: game.coins(:ember) }])
+  var game = Game.new(town_with([("E3", 3)]))
+  game.play_round([all_in(game, "C3-D3", :ember)])
   expect choose_bid(game, :ember) is none
 }
 

@@ -4,7 +4,7 @@ import ./grid { Junction, junction_count }
 
 // What one load costs for each pipe that it goes through. The toll is only for a borrowed pipe.
 pub const pumping_cost = 1
-pub const toll = 1
+pub const toll = 3
 
 // A passage through one pipe. `line` is that pipe's place in the town's list.
 pub data Hop { line: Size, owner: Firm, from: Junction, to: Junction }

@@ -12,7 +12,7 @@ test "a firm goes the long way round only when that saves on tolls" {
   expect stops(cheapest_routes(:you, 0, open)[3]) == [7, 8, 9, 10, 3]
   expect cheapest_routes(:you, 0, open)[3]?.cost == 5
   expect stops(cheapest_routes(:flint, 0, open)[3]) == [1, 2, 3]
-  expect cheapest_routes(:flint, 0, open)[3]?.cost == 6
+  expect cheapest_routes(:flint, 0, open)[3]?.cost == 12
   expect cheapest_routes(:ember, 0, open)[3]?.cost == 3
 }
 

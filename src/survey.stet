@@ -2,19 +2,20 @@
 // that nobody else digs, and sees nothing that isn't on the map.
 import ./auction { Bid }
 import ./dispatch { boiler_steam, fare, route_steam }
-import ./firms { Firm }
-import ./flow { Flow }
+import ./firms { Firm, firm_count }
+import ./flow { Flow, Line }
 import ./game { Game }
-import ./grid { Junction, Street }
+import ./grid { Junction, Street, distance }
 import ./ground { deepest_frost }
 import ./ledger { Ledger }
 import ./pipes { Gauge, Pipe }
 import ./routes { Route }
+import ./town { yard }
 
 // A survey looks ahead enough rounds for the weakest heat to melt the deepest frost.
 const horizon = deepest_frost
 
-// Cold houses that a firm could warm with one more trench, and what they'd earn it each round.
+// Cold houses that one more trench would reach, and roughly what that would earn each round.
 pub data Lead { junction: Junction, houses: Int, gain: Int }
 
 // Gains are in coins a round, compared with leaving the street alone.
@@ -24,6 +25,7 @@ pub data Estimate {
   gain: Int,
   others_gain: Int,
   thaws: Int,          // The empty streets that only this pipe's heat would thaw.
+  traffic: Int,        // The further loads that it might carry once the pipes reach further.
   lead: Lead?,         // The best that this opens up for the digger.
   others_lead: Lead?,  // The best that it opens up for a competitor.
 }
@@ -58,6 +60,7 @@ fn estimate(game: Game, now: Outlook, pipe: Pipe) -> Estimate {
     gain: gain(now, then, firm),
     others_gain: others.sum(other => gain(now, then, other)),
     thaws: then.diggable.count(street => not now.diggable.has(street)),
+    traffic: traffic(game, then.flow, then.flow.lines[game.pipes.size]),
     lead: new_lead(game, now, then, firm),
     others_lead: others
       .filter_map(other => new_lead(game, now, then, other))
@@ -68,7 +71,7 @@ fn estimate(game: Game, now: Outlook, pipe: Pipe) -> Estimate {
 fn outlook(game: Game, pipes: [Pipe]) -> Outlook {
   flow = route_steam(game.town, pipes, game.order())
   var ground = game.ground
-  for _ in 0..horizon { ground = ground.after(game.town, flow) }
+  for _ in 0..horizon { ground = ground.after(flow) }
   diggable = grid.streets.filter(street => {
     ground.is_thawed(street) and not pipes.any(pipe => pipe.street == street)
   })
@@ -80,6 +83,20 @@ fn gain(now: Outlook, then: Outlook, firm: Firm) -> Int {
   then.ledger.account(firm).earnings() - now.ledger.account(firm).earnings()
 }
 
+// Supposes that half of the cold houses that lie straight on from a working pipe will use it.
+fn traffic(game: Game, flow: Flow, line: Line) -> Int {
+  if line.steam == 0 { return 0 }
+  beyond = grid.junctions.filter(junction => {
+    distance(yard, junction) == distance(yard, line.from) + 1 + distance(line.to, junction)
+  })
+
+  min(beyond.sum(junction => cold_at(game, flow, junction)) / 2, line.room())
+}
+
+fn cold_at(game: Game, flow: Flow, junction: Junction) -> Int {
+  game.town.houses[junction] - flow.warm_at(junction)
+}
+
 // The best lead that's better than any that the firm already had to the same houses.
 fn new_lead(game: Game, now: Outlook, then: Outlook, firm: Firm) -> Lead? {
   known = leads(game, now, firm)
@@ -89,16 +106,19 @@ fn new_lead(game: Game, now: Outlook, then: Outlook, firm: Firm) -> Lead? {
 }
 
 fn leads(game: Game, view: Outlook, firm: Firm) -> List<Lead> {
-  reach = routes.cheapest_routes(firm, game.town.boiler(firm), view.flow.open_hops())
+  reach = routes.cheapest_routes(firm, yard, view.flow.open_hops())
   steam = boiler_steam - view.flow.sent_by(firm)
   var found = List<Lead>()
   for street in view.diggable {
     for (from, junction) in [(street.first, street.second), (street.second, street.first)] {
       route = reach[from] else continue
-      cold = game.town.houses[junction] - view.flow.warm_at(junction)
-      houses = loads_that_fit(view.flow, route, min(cold, steam))
+      houses = loads_that_fit(view.flow, route, min(cold_at(game, view.flow, junction), steam))
       margin = fare - route.cost - routes.pumping_cost
-      if houses > 0 and margin > 0 { found.push(Lead { junction, houses, gain: houses * margin }) }
+      if houses <= 0 or margin <= 0 { continue }
+
+      // The firms take turns, so it should sell a third of these loads, and toll the rest.
+      share = houses * (margin + (firm_count - 1) * routes.toll) / firm_count
+      found.push(Lead { junction, houses, gain: share })
     }
   }
 
@@ -107,10 +127,6 @@ fn leads(game: Game, view: Outlook, firm: Firm) -> List<Lead> {
 
 fn loads_that_fit(flow: Flow, route: Route, wanted: Int) -> Int {
   var loads = wanted
-  for hop in route.hops {
-    line = flow.lines[hop.line]
-    loads = min(loads, line.pipe.gauge.capacity - line.steam)
-  }
-
+  for hop in route.hops { loads = min(loads, flow.lines[hop.line].room()) }
   loads
 }

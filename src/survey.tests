@@ -6,33 +6,37 @@ fn estimate_of(game: Game, planned: Pipe) -> Estimate {
     else panic("the survey should cover it")
 }
 
-test "a survey counts the earnings, the thaw and the houses beyond" {
-  game = Game.new(town_with([("B3", 2), ("B4", 3)]))
-  narrow = estimate_of(game, pipe("B2-B3", :you))
-  expect narrow.houses == 2 and narrow.gain == 14 and narrow.others_gain == 0
-  expect narrow.lead == Lead { junction: at("B4"), houses: 1, gain: 6 }
+test "a survey counts the earnings, and the houses beyond" {
+  game = Game.new(town_with([("C3", 3), ("B3", 3)]))
+  narrow = estimate_of(game, pipe("C3-D3", :you))
+  expect narrow.houses == 1 and narrow.gain == 13 + 2 * 3 and narrow.others_gain == 2 * 10
+  expect narrow.lead == Lead { junction: at("B3"), houses: 2, gain: 12 }
 
-  wide = estimate_of(game, pipe("B2-B3", :you, :wide))
-  expect wide.lead == Lead { junction: at("B4"), houses: 3, gain: 18 }
+  wide = estimate_of(game, pipe("C3-D3", :you, :wide))
+  expect wide.lead == Lead { junction: at("B3"), houses: 3, gain: 18 }
 }
 
 test "a pipe to an empty junction earns and thaws nothing, but may lead somewhere" {
-  found = estimate_of(Game.new(town_with([("B4", 2)])), pipe("B2-B3", :you))
+  found = estimate_of(Game.new(town_with([("B3", 2)])), pipe("C3-D3", :you))
   expect found.gain == 0 and found.thaws == 0
-  expect found.lead == Lead { junction: at("B4"), houses: 2, gain: 12 }
+  expect found.lead == Lead { junction: at("B3"), houses: 2, gain: 12 }
 }
 
-test "a pipe at a competitor's door earns tolls, and helps the competitor more" {
-  found = estimate_of(Game.new(town_with([("B3", 2), ("B4", 1)])), pipe("B2-B3", :flint))
-  expect found.houses == 0 and found.gain == 2 and found.others_gain == 12
-  expect found.lead is none
-  expect found.others_lead == Lead { junction: at("B4"), houses: 1, gain: 5 }
+test "what a pipe opens up, it opens for competitors too" {
+  found = estimate_of(Game.new(town_with([("C3", 2), ("B3", 1)])), pipe("C3-D3", :flint))
+  expect found.houses == 0 and found.gain == 2 * 3
+  expect found.others_lead == Lead { junction: at("B3"), houses: 1, gain: 5 }
 }
 
-test "a survey counts the streets that a pipe's heat would thaw" {
-  var game = Game.new(town_with([("B3", 1), ("A3", 1)]))
-  game.play_round([lowest_bid(pipe("B2-B3", :you))])
-  expect estimate_of(game, pipe("A3-B3", :you)).thaws == 1  // This is A4-A5.
+test "a survey counts the streets that only this pipe's heat would thaw" {
+  // These are the three more at B3, and two more each at C2 and C4.
+  expect estimate_of(Game.new(town_with([("C3", 1)])), pipe("C3-D3", :you)).thaws == 7
+}
+
+test "a wide pipe has room for more of the traffic beyond it" {
+  game = Game.new(town_with([("C3", 3), ("B3", 3), ("A1", 3), ("B5", 2), ("G3", 3)]))
+  expect estimate_of(game, pipe("C3-D3", :you)).traffic == 2
+  expect estimate_of(game, pipe("C3-D3", :you, :wide)).traffic == 4
 }
 
 test "the estimate is what the firm then earns, if nobody else digs" {

@@ -3,4 +3,4 @@
 set -eu
 
 "$PROGRAM" --town 1 < /dev/null > out
-grep -qF '[Y]' out
+grep -qF '[###]' out
