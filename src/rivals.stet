@@ -1,20 +1,22 @@
 // How the computer's firms choose their bids. They see the same map and surveys as the player, and
 // never anybody's bid.
+import random
 import ./auction { Bid }
 import ./firms { Firm }
 import ./game { Game }
-import ./pipes { Gauge }
+import ./pipes { Gauge, Pipe }
 import ./routes
 import ./survey { Estimate, Lead, lowest_bid }
 
 // Each of these is a percentage.
 // - hope: how much of the future business the firm expects to get.
 // - envy: how much of its competitors' gains it counts as its own loss.
-// - nerve: how much of a trench's worth it adds to its bid when a competitor may want that street.
-table Temper | hope: Int | envy: Int | nerve: Int {
-  even       | 50        | 0         | 0
-  eager      | 65        | 10        | 10
-  grasping   | 45        | 45        | 20
+// - standard: how good a trench has to be, next to the best, for the firm to consider it.
+// - nerve: the most of a trench's worth that it adds to a bid that may be contested.
+table Temper | hope: Int | envy: Int | standard: Int | nerve: Int {
+  even       | 60        | 0         | 80            | 0
+  eager      | 80        | 0         | 65            | 10
+  grasping   | 60        | 15        | 80            | 20
 }
 
 table temper_of(firm: Firm) -> Temper {
@@ -26,28 +28,47 @@ table temper_of(firm: Firm) -> Temper {
 // The rounds that it usually takes for the pipes to reach beyond a new one.
 const traffic_delay = 3
 
-// The firm's bid for this round, or none if no trench would pay for itself.
-pub fn choose_bid(game: Game, firm: Firm) -> Bid? {
+// The firm's bid for this round, or none if no trench would pay for itself. Chance picks the street
+// and the premium, since a sealed bid that could be worked out would always be beaten by a coin.
+pub fn choose_bid(game: Game, firm: Firm, edit rng: random.Rng) -> Bid? {
   // A rival never bids on a trench that it can't afford or legally dig.
   claim if result is some(bid) { bid.pipe.owner == firm and game.allows(bid) }
 
   temper = temper_of(firm)
-  best = try favorite(game, firm, temper)
-  bid = lowest_bid(best.pipe)
-  is_contested = Firm.all.any(other => {
-    other != firm and favorite(game, other, :even)?.pipe.street == best.pipe.street
-  })
+  choices = shortlist(game, firm, temper)
+  if choices.is_empty() { return none }
+  chosen = choices[rng.below(choices.size)]
+  bid = lowest_bid(chosen.pipe)
+  if not may_be_contested(game, chosen.pipe) { return bid }
 
-  if not is_contested { return bid }
-
-  premium = worth(best, temper, game.rounds_left()) * temper.nerve / 100
-  Bid { ..bid, price: min(bid.price + premium, game.coins(firm)) }
+  most = max(worth(chosen, temper, game.rounds_left()) * temper.nerve / 100, 1)
+  Bid { ..bid, price: min(bid.price + rng.between(1, most), game.coins(firm)) }
 }
 
-fn favorite(game: Game, firm: Firm, temper: Temper) -> Estimate? {
+// A firm doesn't know its competitors' tempers, and takes them to be even.
+fn may_be_contested(game: Game, pipe: Pipe) -> Bool {
+  Firm.all.any(other => {
+    other != pipe.owner
+      and shortlist(game, other, :even).any(wanted => wanted.pipe.street == pipe.street)
+  })
+}
+
+// The trenches that are nearly as good as the best, each with the gauge that suits it.
+fn shortlist(game: Game, firm: Firm, temper: Temper) -> List<Estimate> {
+  claim every choice in result {
+    choice.pipe.owner == firm and game.allows(lowest_bid(choice.pipe))
+  }
+
   rounds = game.rounds_left()
-  best = try survey.survey(game, firm).max_by(estimate => worth(estimate, temper, rounds))
-  if worth(best, temper, rounds) > 0 { best } else { none }
+  rated = survey.survey(game, firm).map(estimate => (estimate, worth(estimate, temper, rounds)))
+  best = rated.map(((_, value)) => value).max() else return []
+  rated
+    .filter(((estimate, value)) => {
+      value > 0
+        and value * 100 >= best * temper.standard
+        and not rated.any(other => other.0.pipe.street == estimate.pipe.street and other.1 > value)
+    })
+    .map(((estimate, _)) => estimate)
 }
 
 // The coins that a trench should bring in over the remaining rounds, less its price.
