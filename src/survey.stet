@@ -83,11 +83,14 @@ fn gain(now: Outlook, then: Outlook, firm: Firm) -> Int {
   then.ledger.account(firm).earnings() - now.ledger.account(firm).earnings()
 }
 
-// Supposes that half of the cold houses that lie straight on from a working pipe will use it.
+// Supposes that half of the cold houses that lie straight on will use a pipe, if steam gets to it.
 fn traffic(game: Game, flow: Flow, line: Line) -> Int {
-  if line.steam == 0 { return 0 }
+  leads_out = distance(yard, line.from) < distance(yard, line.to)
+  (inner, outer) = if leads_out { (line.from, line.to) } else { (line.to, line.from) }
+  if inner != yard and not flow.lines.any(feed => feed.steam > 0 and feed.to == inner) { return 0 }
+
   beyond = grid.junctions.filter(junction => {
-    distance(yard, junction) == distance(yard, line.from) + 1 + distance(line.to, junction)
+    distance(yard, junction) == distance(yard, outer) + distance(outer, junction)
   })
 
   min(beyond.sum(junction => cold_at(game, flow, junction)) / 2, line.room())

@@ -39,6 +39,11 @@ test "a wide pipe has room for more of the traffic beyond it" {
   expect estimate_of(game, pipe("C3-D3", :you, :wide)).traffic == 4
 }
 
+test "a pipe across an empty junction expects traffic too, whichever way it points" {
+  game = Game.new(town_with([("A1", 2), ("A5", 2), ("G1", 2), ("G5", 2)]))
+  expect estimate_of(game, pipe(each("C3-D3", "D3-E3", "D2-D3", "D3-D4"), :you)).traffic == 2
+}
+
 test "the estimate is what the firm then earns, if nobody else digs" {
   var game = Game.new(town.Town.generate(each(1..4)))
   for _ in 0..6 {
