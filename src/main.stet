@@ -1,5 +1,6 @@
 // steam [--town N]
 import cli
+import ./game { Game }
 import ./map
 import ./town { Town }
 
@@ -13,7 +14,7 @@ Options is cli.Cli { town as "--town N" }
 fn main() -> u8 {
   options = cli.read<Options>("steam") catch e { return cli.report(e) }
   number = options.town else (1 + Random.below(9999))
-  for line in map.draw(Town.generate(number)) { Console.print(line) }
+  for line in map.draw(Game.new(Town.generate(number))) { Console.print(line) }
 
   0
 }
