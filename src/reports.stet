@@ -1,0 +1,136 @@
+// The tables and sentences that tell the player how things stand.
+import unicode { Align }
+import ./firms { Firm }
+import ./game { Game, Round }
+import ./grid { junction_name }
+import ./pipes { Pipe }
+import ./survey { Estimate, Lead }
+
+// What came of each firm's bid, and the round's ledger.
+pub fn latest_round(game: Game) -> Text {
+  round = game.history.last() else panic("a round has been played")
+  heading: List<Text> = [
+    "", "Warm houses", "Sales", "Pumping", "Tolls out", "Tolls in", "Earned", "Coins",
+  ]
+  rows = Firm.all.map(firm => {
+    account = round.ledger.account(firm)
+    row_of(firm.title, [
+      account.warm_houses,
+      account.sales(),
+      account.pumping,
+      account.tolls_paid,
+      account.tolls_received,
+      account.earnings(),
+      game.coins(firm),
+    ])
+  })
+
+  Firm.all.map(firm => "{bid_outcome(round, firm)}\n").join("")
+    + "\n"
+    + number_table([heading] + rows)
+}
+
+fn bid_outcome(round: Round, firm: Firm) -> Text {
+  bid = round.bids.first_where(bid => bid.pipe.owner == firm) else return "{firm.title} passed."
+  street = bid.pipe.street
+  winner = round.winners.first_where(winner => winner.pipe.street == street)
+    else panic("every street that gets a bid has a winner")
+  if winner == bid {
+    return "{firm.title} laid a {bid.pipe.gauge.name} pipe in {street} for {bid.price}."
+  }
+
+  reason = if winner.price == bid.price { "lost the tie" } else { "lost" }
+  "{firm.title} bid {bid.price} for {street}, and {reason}."
+}
+
+// Each firm's warm houses, earnings and spending in every round so far.
+pub fn ledger(game: Game) -> Text {
+  var rows: List<List<Text>> = [
+    [Text("")][..] + Firm.all.flat_map(firm => [Text(firm.title), "", ""]),
+    [Text("Round")][..] + Firm.all.flat_map(_ => [Text("  Warm"), "Earned", "Spent"]),
+  ]
+  var totals = List.filled(3 * firms.firm_count, 0)
+  for at, round in game.history {
+    figures = Firm.all.flat_map(firm => {
+      account = round.ledger.account(firm)
+      [account.warm_houses, account.earnings(), spent(round, firm)]
+    })
+
+    rows.push(row_of("{at + 1}", figures))
+    for column, figure in figures { totals[column] += figure }
+  }
+
+  rows.push(row_of("Total", totals))
+  number_table(rows)
+}
+
+fn spent(round: Round, firm: Firm) -> Int {
+  round.winners.filter(bid => bid.pipe.owner == firm).sum(bid => bid.price)
+}
+
+// The trenches that would do the player any good, with the best earners first. A wide pipe is left
+// out if a narrow one would do the same.
+pub fn trenches(game: Game) -> Text {
+  estimates = survey.survey(game, :you)
+  useful = estimates.filter(estimate => {
+    if estimate.pipe.gauge is :wide and estimates.has(narrowed(estimate)) { return false }
+    estimate.gain > 0 or estimate.lead is not none or estimate.traffic > 0
+  })
+
+  if useful.is_empty() {
+    return "No trench that you can afford would earn or open up anything now."
+  }
+
+  heading: List<Text> = ["Trench", "Price", "You", "Rivals", "Thaws", "Traffic", "Opens the way to"]
+  rows = useful.sorted_by(estimate => -estimate.gain).map(trench_row)
+  unicode.format_table([heading] + rows, [:left, :right, :right, :right, :right, :right])
+    + "You, Rivals: the change in this round's earnings, if nobody else digs.\n"
+    + "Thaws: more streets that its heat would thaw. Traffic: loads to expect later."
+}
+
+fn narrowed(estimate: Estimate) -> Estimate {
+  Estimate { ..estimate, pipe: Pipe { ..estimate.pipe, gauge: :narrow } }
+}
+
+fn trench_row(estimate: Estimate) -> List<Text> {
+  pipe = estimate.pipe
+  [
+    "{pipe.street} {pipe.gauge.name}",
+    "{pipe.gauge.price}",
+    signed(estimate.gain),
+    signed(estimate.others_gain),
+    "{estimate.thaws}",
+    "{estimate.traffic}",
+    estimate.lead.map(describe_lead) else "",
+  ]
+}
+
+fn describe_lead(lead: Lead) -> Text {
+  "{lead.houses.with_noun("house", "houses")} at {junction_name(lead.junction)}"
+}
+
+pub fn verdict(game: Game) -> Text {
+  leaders = game.leaders()
+  coins = game.coins(leaders[0]).with_noun("coin", "coins")
+  outcome = match leaders {
+    [:you] => "You win"
+    [rival] => "{rival.title} wins"
+    else => "It's a tie between {leaders.map(firm => firm.title).join(" and ")},"
+  }
+
+  "Spring has come. {outcome} with {coins}."
+}
+
+fn signed(number: Int) -> Text {
+  if number > 0 { "+{number}" } else { "{number}" }
+}
+
+fn row_of(label: Str, figures: [Int]) -> List<Text> {
+  [Text(label)][..] + figures.map(figure => "{figure}")
+}
+
+// The first column has labels, and the others have numbers.
+fn number_table(rows: [List<Text>]) -> Text {
+  alignments = List.filled_by(rows[0].size, column => if column == 0 { Align.left } else { :right })
+  unicode.format_table(rows, alignments).trim_end()
+}

@@ -1,0 +1,60 @@
+import ./auction { Bid }
+import ./helpers { pipe, town_with }
+
+fn after_one_round(bids: [(Str, Firm, Int)]) -> Game {
+  var game = Game.new(town_with([("C3", 3), ("B3", 2), ("E3", 1)]))
+  game.play_round(bids.map(((name, firm, price)) => Bid { pipe: pipe(name, firm), price }))
+  game
+}
+
+test "a round's report has each bid and each account" {
+  game = after_one_round([("C3-D3", :you, 22), ("C3-D3", :ember, 25)])
+  expect latest_round(game) == """
+    You bid 22 for C3-D3, and lost.
+    Ember laid a narrow pipe in C3-D3 for 25.
+    Flint passed.
+
+           Warm houses  Sales  Pumping  Tolls out  Tolls in  Earned  Coins
+    You              1     14        1          3         0      10     70
+    Ember            1     14        1          0         6      19     54
+    Flint            1     14        1          3         0      10     70
+    """
+}
+
+test "a lost tie is called one" {
+  game = after_one_round([("C3-D3", :you, 20), ("C3-D3", :flint, 20)])
+  expect latest_round(game).contains("Flint bid 20 for C3-D3, and lost the tie.")
+}
+
+test "the ledger adds up the rounds" {
+  var game = after_one_round([("C3-D3", :ember, 25)])
+  game.play_round([Bid { pipe: pipe("D3-E3", :flint), price: 20 }])
+  expect ledger(game) == """
+              You                  Ember                  Flint
+    Round    Warm  Earned  Spent    Warm  Earned  Spent    Warm  Earned  Spent
+    1           1      10      0       1      19     25       1      10      0
+    2           1      10      0       2      29      0       1      13     20
+    Total       2      20      0       3      48     25       2      23     20
+    """
+}
+
+test "the survey lists the useful trenches, best first" {
+  expect trenches(after_one_round([])) == """
+    Trench        Price  You  Rivals  Thaws  Traffic  Opens the way to
+    C3-D3 narrow     20  +19     +20      7        1  2 houses at B3
+    D3-E3 narrow     20   +3     +10      7        0
+    You, Rivals: the change in this round's earnings, if nobody else digs.
+    Thaws: more streets that its heat would thaw. Traffic: loads to expect later.
+    """
+  expect trenches(Game.new(town_with([("C3", 3), ("B3", 3)]))).contains("C3-D3 wide")
+  expect trenches(Game.new(town_with([]))).starts_with("No trench")
+}
+
+test "the verdict names the richest firm, or all that tie" {
+  expect verdict(after_one_round([("D2-D3", :ember, 20), ("D3-D4", :flint, 20)]))
+    == "Spring has come. You win with 60 coins."
+  expect verdict(after_one_round([("D2-D3", :you, 20), ("D3-D4", :flint, 20)]))
+    == "Spring has come. Ember wins with 60 coins."
+  expect verdict(after_one_round([("D2-D3", :ember, 20)]))
+    == "Spring has come. It's a tie between You and Flint, with 60 coins."
+}
