@@ -3,12 +3,71 @@ import server/scenarios { run_command }
 
 fn with_tool(scene: fn()) { scenarios.run(main, autostart: false, scene) }
 
-test "a town's number decides its map" with scenarios {
+// What the program prints for these lines in town 1.
+fn played(input: Str) -> Text {
+  run = run_command("--town 1", input: input)
+  expect run.exit_code == 0 and run.stderr == ""
+  run.stdout
+}
+
+test "a town's number decides its map, and what the rivals do" with scenarios {
   with_tool(() => {
-    first = run_command("--town 1")
-    expect first.exit_code == 0 and first.stdout.contains("[###]")
-    expect run_command("--town 1") == first
-    expect run_command("--town 2") != first
+    expect played("pass\n") == played("pass\n")
+    expect run_command("--town 2").stdout.lines()[1..] != played("").lines()[1..]
+    expect run_command("").stdout.starts_with("RIVAL STEAM COMPANIES, town ")
+  })
+}
+
+test "a bid plays a round" with scenarios {
+  with_tool(() => {
+    output = played("bid d3 d4 wide 45\n")
+    expect output.contains("You laid a wide pipe in D3-D4 for 45.\n")
+    expect output.ends_with(
+      "Round 2 of 12 (order: Ember, Flint, You). You have 41 coins. Bid or pass?\n"
+    )
+  })
+}
+
+test "a mistake or a question is answered, and doesn't use up the round" with scenarios {
+  (line, answer) = each(
+    ("bid A1 A2", "A1-A2 is under 4 layers of frost.\n"),
+    ("bid D3 D4 wide 34", "A wide pipe costs at least 35.\n"),
+    ("bid D3 D4 -20", "A narrow pipe costs at least 20.\n"),
+    ("bid D3 D4 9223372036854775807", "as you have only 60.\n"),
+    ("dig", "That isn't a command."),
+    ("", "That isn't a command."),
+    ("survey", "3 houses at E2\n"),
+    ("ledger", "\nTotal "),
+  )
+
+  with_tool(() => {
+    output = played("{line}\n")
+    expect output.contains(answer) and output.count("Round 1 of 12") == 2
+  })
+}
+
+test "a street can't be dug twice" with scenarios {
+  with_tool(() => {
+    output = played("bid d3 d4 wide 45\nbid d3 d4\nbid d3 d2\n")
+    expect output.contains("You already have a pipe in D3-D4.\n")
+    expect output.contains("Ember already has a pipe in D2-D3.\n")
+  })
+}
+
+test "help and the map can be shown again, and quit stops the reading" with scenarios {
+  with_tool(() => {
+    output = played("help\nmap\nquit\npass\n")
+    expect output.count("The richest firm wins.") == 2 and output.count("the boiler yard") == 2
+    expect output.ends_with("You leave town before the thaw.\n")
+  })
+}
+
+test "the game ends by itself after the last round" with scenarios {
+  set_time_limit(120s)
+  with_tool(() => {
+    output = played("pass\n".repeat(13))
+    expect output.count("You passed.") == 12
+    expect output.lines().last() is some(last) and last.starts_with("Spring has come.")
   })
 }
 

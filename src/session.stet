@@ -1,0 +1,104 @@
+// The conversation with the player: a line in, and some lines out. It uses no ports.
+import random
+import ./auction { Bid }
+import ./commands
+import ./dispatch { boiler_steam, fare }
+import ./game { Game, Refusal, round_count }
+import ./map
+import ./pipes { Gauge }
+import ./reports
+import ./rivals
+import ./routes { pumping_cost, toll }
+import ./town { Town }
+
+pub type Session { game: Game, rng: random.Rng, has_quit: Bool = false }
+
+// The town's number also seeds the rivals, so the same commands replay the same game.
+pub fn Session.new(town_number: Int) -> Session {
+  Session { game: Game.new(Town.generate(town_number)), rng: random.stream(town_number, 1) }
+}
+
+pub fn Session.is_over(self) -> Bool { @has_quit or @game.is_over() }
+
+pub fn Session.opening(self) -> Text { "{help()}\n\n{@map_with_key()}" }
+
+pub fn Session.prompt(self) -> Text {
+  coins = @game.coins(:you).with_noun("coin", "coins")
+  order = @game.order().map(firm => firm.title).join(", ")
+  "Round {@game.round()} of {round_count} (order: {order}). You have {coins}. Bid or pass?"
+}
+
+pub fn Session.respond(edit self, line: Str) -> Text {
+  require not @is_over()
+
+  command = commands.parse(line) catch mistake { return mistake.message }
+  match command {
+    :bid(bid) => {
+      if @game.refusal(bid) is some(refusal) { return explain(refusal, bid, @game) }
+      @play(bid)
+    }
+    :pass => @play(none)
+    :survey => reports.trenches(@game)
+    :map => @map_with_key()
+    :ledger => reports.ledger(@game)
+    :help => help()
+    :quit => {
+      @has_quit = true
+      "You leave town before the thaw."
+    }
+  }
+}
+
+fn Session.play(edit self, yours: Bid?) -> Text {
+  proved require not @game.is_over()
+  proved require if yours is some(bid) { bid.pipe.owner == :you and @game.allows(bid) }
+
+  embers = rivals.choose_bid(@game, :ember, edit @rng)
+  flints = rivals.choose_bid(@game, :flint, edit @rng)
+  @game.play_round([yours, embers, flints].filter_map(bid => bid))
+
+  report = "{reports.latest_round(@game)}\n\n{@drawn_map()}"
+  if not @game.is_over() { return report }
+  "{report}\n\n{reports.ledger(@game)}\n\n{reports.verdict(@game)}"
+}
+
+fn Session.drawn_map(self) -> Text {
+  tally = "Warm houses: {@game.flow.loads.size} of {@game.town.house_count()}."
+  "{map.draw(@game).join("\n")}\n{tally}"
+}
+
+fn Session.map_with_key(self) -> Text { "{map.key.join("\n")}\n\n{@drawn_map()}" }
+
+fn explain(refusal: Refusal, bid: Bid, game: Game) -> Text {
+  pipe = bid.pipe
+  match refusal {
+    :taken(:you) => "You already have a pipe in {pipe.street}."
+    :taken(owner) => "{owner.title} already has a pipe in {pipe.street}."
+    :frozen(frost) => "{pipe.street} is under {frost.with_noun("layer", "layers")} of frost."
+    :below_price => "A {pipe.gauge.name} pipe costs at least {pipe.gauge.price}."
+    :unaffordable => "You can't afford {bid.price}, as you have only {game.coins(:you)}."
+  }
+}
+
+fn help() -> Text {
+  (narrow, wide) = (Gauge.narrow, Gauge.wide)
+  """
+    You, Ember and Flint have {round_count} rounds to heat the town. The richest firm wins.
+
+    Each round, each firm may make a sealed bid for one thawed street. The highest
+    bid lays its pipe there, and a tie goes to whoever is earlier in the order.
+    A narrow pipe costs {narrow.price} and carries {narrow.capacity} loads. A wide one costs {wide.price} and carries {wide.capacity}.
+
+    Then the firms take turns to send their {boiler_steam} loads of steam from the yard, by
+    their cheapest paths. A house pays {fare} for one load. Each pipe on the way
+    costs {pumping_cost} for pumping, and a borrowed one also earns its owner a toll of {toll}.
+
+    A pipe that carries steam thaws the streets around it, for your rivals too.
+
+      bid D3 E3            bid the price of a narrow pipe for that street
+      bid D3 E3 wide 40    choose the size, the offer or both
+      pass                 dig nothing this round
+      survey               see what each trench would earn and open up
+      map, ledger, help, quit
+    """
+}
