@@ -74,15 +74,16 @@ pub fn trenches(game: Game) -> Text {
   estimates = survey.survey(game, :you)
   useful = estimates.filter(estimate => {
     if estimate.pipe.gauge is :wide and estimates.has(narrowed(estimate)) { return false }
-    estimate.gain > 0 or estimate.lead is not none or estimate.traffic > 0
+    estimate.gain > 0 or (estimate.lead is not none and game.rounds_left() > 1)
   })
 
   if useful.is_empty() {
-    return "No trench that you can afford would earn or open up anything now."
+    return "No trench that you can afford would earn you anything now, or lead to houses."
   }
 
   heading: List<Text> = ["Trench", "Price", "You", "Rivals", "Thaws", "Traffic", "Opens the way to"]
-  rows = useful.sorted_by(estimate => -estimate.gain).map(trench_row)
+  rows =
+    useful.sorted_by(estimate => (-estimate.gain, -(estimate.lead?.gain else 0))).map(trench_row)
   unicode.format_table([heading] + rows, [:left, :right, :right, :right, :right, :right])
     + "You, Rivals: the change in this round's earnings, if nobody else digs.\n"
     + "Thaws: more streets that its heat would thaw. Traffic: loads to expect later."

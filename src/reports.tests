@@ -50,6 +50,15 @@ test "the survey lists the useful trenches, best first" {
   expect trenches(Game.new(town_with([]))).starts_with("No trench")
 }
 
+test "the survey leaves out a trench that only leads somewhere, once it's too late to follow it" {
+  var game = Game.new(town_with([("B3", 3)]))
+  while game.rounds_left() > 2 { game.play_round([]) }
+  expect trenches(game).contains("C3-D3 narrow")
+
+  game.play_round([])
+  expect trenches(game).starts_with("No trench")
+}
+
 test "the verdict names the richest firm, or all that tie" {
   expect verdict(after_one_round([("D2-D3", :ember, 20), ("D3-D4", :flint, 20)]))
     == "Spring has come. You win with 60 coins."
