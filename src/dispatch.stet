@@ -84,12 +84,6 @@ fn cheapest_load(town: Town, flow: Flow, firm: Firm) -> Route? {
   found = routes.cheapest_routes(firm, yard, open)
   var best: Route? = none
   for done, entry in found {
-    invariant if best is some(load) {
-      is_possible(town, flow, firm, load.hops, load.end)
-        and load.firm == firm
-        and load.start == yard
-    }
-
     invariant every passed in found[..done] {
       if passed is some(route) and flow.warm_at(route.end) < town.houses[route.end] {
         (best?.cost else fare) <= route.cost

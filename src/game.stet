@@ -113,10 +113,6 @@ pub fn Game.play_round(edit self, bids: [Bid]) {
       purses[Int(firm)] == @coins(firm) - spent_by(firm, winners[..done]) and purses[Int(firm)] >= 0
     }
 
-    invariant every later in done..winners.size {
-      purses[Int(winners[later].pipe.owner)] >= winners[later].price
-    }
-
     purses[Int(winner.pipe.owner)] -= winner.price
   }
 

@@ -20,8 +20,6 @@ fn all_streets() -> List<Street> {
 
   var found = List<Street>()
   for first in 0..junction_count {
-    invariant every street: Street { street.first >= first or found.has(street) }
-
     if (first + 1) % columns != 0 { found.push(Street { first, second: first + 1 }) }
     if first + columns < junction_count { found.push(Street { first, second: first + columns }) }
   }

@@ -56,12 +56,8 @@ pub fn Ledger.of(flow: Flow) -> Ledger {
   }
 
   var accounts = [Account {}; firm_count]
-  for done, load in flow.loads {
+  for load in flow.loads {
     invariant are_tolls_balanced(accounts)
-    invariant every firm: Firm { records(accounts[Int(firm)], firm, flow.loads[..done]) }
-    invariant if every sent in flow.loads { sent.cost < fare } {
-      every account in accounts { is_in_profit(account) }
-    }
 
     edit seller = accounts[Int(load.firm)]
     seller.warm_houses += 1

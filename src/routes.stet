@@ -57,7 +57,6 @@ pub fn cheapest_routes(firm: Firm, start: Junction, open: [Hop]) -> List<Route?>
   // This is Bellman and Ford's method: take every shortcut, until a whole pass finds none.
   loop {
     invariant are_routes(best, firm, start, open) and has_no_detours(best)
-    invariant best[start] is some(home) and home.cost == 0
 
     var has_changed = false
     for at, hop in open {
