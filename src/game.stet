@@ -27,6 +27,8 @@ pub type Game {
   claim every coins in @purses { coins >= 0 }
   // No street has two pipes.
   claim are_apart(@pipes)
+  // The steam runs through the pipes that were dug, so tolls go to the firms that dug them.
+  claim @flow.lines.map(line => line.pipe) == @pipes
 
 spec fn are_apart(pipes: [Pipe]) -> Bool {
   every j in 0..pipes.size {
@@ -99,6 +101,8 @@ pub fn Game.play_round(edit self, bids: [Bid]) {
         == (old self).coins(firm) + account.earnings() - spent_by(firm, round.winners)
   }
 
+  claim @town == old @town
+  claim @flow == dispatch.route_steam(@town, @pipes, (old self).order())
   claim @ground == (old @ground).after(@flow)
 
   order = @order()

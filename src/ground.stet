@@ -51,22 +51,21 @@ fn heat_at(flow: Flow, street: Street) -> Heat {
 
 // The ground after one round of this flow.
 pub fn Ground.after(self, flow: Flow) -> Ground {
-  claim result.patches.map(patch => patch.street) == @patches.map(patch => patch.street)
-
   // A working pipe melts two layers under the streets that meet it, and one under the next ones.
-  claim every at, was in @patches {
+  claim every street: Street {
     every line in flow.lines {
-      gap = min(was.street.distance_to(line.from), was.street.distance_to(line.to))
-      if line.steam > 0 and gap <= 1 { result.patches[at].frost <= max(was.frost - 2 + gap, 0) }
+      gap = min(street.distance_to(line.from), street.distance_to(line.to))
+      if line.steam > 0 and gap <= 1 {
+        result.frost_at(street) <= max(@frost_at(street) - 2 + gap, 0)
+      }
     }
   }
 
   // A street with neither a working pipe nor the yard that near is frozen.
-  claim every at, was in @patches {
-    if result.patches[at].frost == 0 {
-      was.street.distance_to(yard) <= 1 or any line in flow.lines {
-        line.steam > 0
-          and min(was.street.distance_to(line.from), was.street.distance_to(line.to)) <= 1
+  claim every street: Street {
+    if result.is_thawed(street) {
+      street.distance_to(yard) <= 1 or any line in flow.lines {
+        line.steam > 0 and min(street.distance_to(line.from), street.distance_to(line.to)) <= 1
       }
     }
   }
