@@ -21,7 +21,6 @@ pub data Lead { junction: Junction, houses: Int, gain: Int }
 // Gains are in coins a round, compared with leaving the street alone.
 pub data Estimate {
   pipe: Pipe,
-  houses: Int,  // The change in how many houses the digger warms.
   gain: Int,
   others_gain: Int,
   thaws: Int,          // The empty streets that only this pipe's heat would thaw.
@@ -56,7 +55,6 @@ fn estimate(game: Game, now: Outlook, pipe: Pipe) -> Estimate {
   others = Firm.all.filter(other => other != firm)
   Estimate {
     pipe,
-    houses: then.flow.sent_by(firm) - now.flow.sent_by(firm),
     gain: gain(now, then, firm),
     others_gain: others.sum(other => gain(now, then, other)),
     thaws: then.diggable.count(street => not now.diggable.has(street)),

@@ -9,7 +9,7 @@ fn estimate_of(game: Game, planned: Pipe) -> Estimate {
 test "a survey counts the earnings, and the houses beyond" {
   game = Game.new(town_with([("C3", 3), ("B3", 3)]))
   narrow = estimate_of(game, pipe("C3-D3", :you))
-  expect narrow.houses == 1 and narrow.gain == 13 + 2 * 3 and narrow.others_gain == 2 * 10
+  expect narrow.gain == 13 + 2 * 3 and narrow.others_gain == 2 * 10
   expect narrow.lead == Lead { junction: at("B3"), houses: 2, gain: 12 }
 
   wide = estimate_of(game, pipe("C3-D3", :you, :wide))
@@ -24,7 +24,7 @@ test "a pipe to an empty junction earns and thaws nothing, but may lead somewher
 
 test "what a pipe opens up, it opens for competitors too" {
   found = estimate_of(Game.new(town_with([("C3", 2), ("B3", 1)])), pipe("C3-D3", :flint))
-  expect found.houses == 0 and found.gain == 2 * 3
+  expect found.gain == 2 * 3
   expect found.others_lead == Lead { junction: at("B3"), houses: 1, gain: 5 }
 }
 
