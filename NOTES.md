@@ -6,6 +6,8 @@ SPEC.md is a brief, so these were decided here.
   they pay.
 - **What is a bid?** A sealed offer for one street, one per firm per round. The highest offer for a
   street wins it, and the losers pay nothing.
+- **Where does steam come from?** All three boilers share one yard in the middle of town. With a
+  boiler in each corner, the firms kept to their own districts and almost never paid a toll.
 - **Must a trench touch the digger's own pipes?** No. Thawed ground is open to everybody, which is
   what makes leaking heat a risk.
 - **Cheapest for whom?** The firms take turns to send one load, each by its own cheapest open path.
@@ -19,3 +21,22 @@ SPEC.md is a brief, so these were decided here.
 5. Nobody lays a pipe in frozen ground or on top of another, or goes into debt.
 6. Every working pipe thaws the ground around it, for everybody.
 7. Steam takes the cheapest path that's open, and no boiler sends more than it makes.
+
+## Other rules that a player would notice
+- The order of the firms rotates each round, starting with you. It settles tied bids, and says who
+  sends steam first. A firm that loses its bid digs nothing that round.
+- A pipe works in the round that it's laid. It can't be widened, sold or removed, and frost doesn't
+  harm it.
+- Steam goes one way through a pipe in a round, which is the way that the first load went.
+- Houses have no loyalty: all steam is routed afresh each round, and unsold steam isn't kept. Of
+  houses that cost the same to reach, a firm takes the first in reading order.
+- Every town has 42 houses, with two at each of three junctions next to the yard. At the start, only
+  the yard's four streets are thawed.
+- Rivals use the same survey as you, and never see a bid. Ember is the more hopeful about what a
+  trench opens up. Flint resents its competitors' gains, and bids higher for a contested street.
+- A survey supposes that nobody else digs. It lists only trenches that you can afford and that would
+  earn something now or lead to houses, and a wide pipe only where it differs from a narrow one.
+- A town's number also seeds the rivals, so the same commands replay the same game.
+- A mistake or a refused bid doesn't use up the round. The end of the input ends the game, and
+  nothing is saved.
+- Firms with equal coins at the end share the win.

@@ -1,3 +1,63 @@
 # Rival Steam Companies
 
-A pipe-laying contest in a frozen town, for a terminal. SPEC.md has the brief.
+A pipe-laying contest in a frozen town, played a line at a time in a terminal that shows UTF-8. You
+and two computer firms, Ember and Flint, have 12 rounds and 60 coins each. The richest firm wins.
+You can dig only in thawed ground, and the heat from your pipes thaws it for your rivals too.
+
+    stet build
+    tmp/main             # a random town
+    tmp/main --town 1    # the same town each time
+
+In town 1, type `survey`, and then `bid D3 D4 wide 45`. This is part of what you'll see:
+
+    You laid a wide pipe in D3-D4 for 45.
+    Ember laid a wide pipe in D2-D3 for 60.
+    Flint laid a wide pipe in D3-E3 for 35.
+
+           Warm houses  Sales  Pumping  Tolls out  Tolls in  Earned  Coins
+    You              2     28        2          0         0      26     41
+    Ember            1     14        1          0         3      16     16
+    Flint            1     14        1          3         0      10     35
+
+    2  (o)   *4  (ooo)  *3    +   .... (EF)  .... (ooo)  *3    +    *4  (oo)
+       *4         *4         *1          ║E2↑      *1         *4         *4
+    3   +    *4   (o)   *1  (oo)  .... [###]══F═══  +    *1  (ooo)  *4   (o)
+       *4         *4         *1          ║Y2↓      *1         *4         *4
+    4 (oo)   *4  (ooo)  *3    +   .... (YY)  ....   +    *3    +    *4    +
+
+`[###]` is the yard with all three boilers. `o` is a cold house, and a letter is a house that firm
+warms. Dots are thawed streets, and `*3` is three layers of frost. `║Y2↓` is your wide pipe, with two
+loads going south. The commands are `bid`, `pass`, `survey`, `map`, `ledger`, `help` and `quit`, or
+their first letters.
+
+## A round
+1. **Bids.** Each firm may make a sealed bid for any one thawed, empty street. The highest bidder
+   pays its bid and owns the pipe. A narrow pipe costs at least 20 and carries 5 loads, and a wide
+   one costs at least 35 and carries 12.
+2. **Steam.** Each boiler makes 12 loads. The firms take turns to send one to a cold house, each by
+   its cheapest open path, for as long as that makes a profit. The house pays 14. Each pipe on the
+   way costs 1 for pumping, and a borrowed pipe also costs a toll of 3, which goes to its owner.
+3. **Thaw.** Streets that meet the yard or a pipe with steam in it lose two layers of frost, and
+   those one street further lose one. All others gain a layer, up to four.
+
+## What's proved
+- No pipe carries more than its capacity.
+- At every junction, the steam that comes in by pipe or from the boilers equals the steam that goes
+  out by pipe or into houses.
+- Each load pays one toll for each pipe that it borrows, and that pipe's owner receives it. A firm's
+  coins change only by its fares, pumping, tolls and winning bids.
+- Every bid that a rival makes, and every bid of yours that's accepted, is for a thawed, empty
+  street, covers the pipe's price, and is within the bidder's coins. No street gets two pipes,
+  nobody goes into debt, and no bid wins against a higher one.
+- Each load takes a path that was the cheapest open to its firm when it was sent. No boiler sends
+  more than it makes, no house buys twice, and no house stays cold that one more load could warm at
+  a profit.
+- A working pipe melts at least the frost that's described above, whoever owns it. After a round, a
+  street is thawed only if it's that near a working pipe or the yard.
+
+## What's only tested
+- That the firms take turns, how ties go, that every street with a bid gets a winner, and who wins.
+- The yard's own thaw, and the rate at which ground refreezes.
+- The surveys, and that rivals bid at all and choose sensibly.
+- Making towns, reading commands, and all that's printed. test/audit.py plays 20 whole games against
+  the built program, and checks capacity, junctions, tolls, bids and frost from the printed text.
