@@ -40,7 +40,7 @@ pub fn survey(game: Game, firm: Firm) -> List<Estimate> {
 
   choices = grid.streets
     .flat_map(street => Gauge.all.map(gauge => Pipe { street, gauge, owner: firm }))
-    .filter(pipe => pipe.owner == firm and game.refusal(lowest_bid(pipe)) is none)
+    .filter(pipe => game.refusal(lowest_bid(pipe)) is none)
   now = outlook(game, game.pipes)
   choices.map(pipe => estimate(game, now, pipe))
 }
