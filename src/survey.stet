@@ -38,11 +38,16 @@ pub fn survey(game: Game, firm: Firm) -> List<Estimate> {
     estimate.pipe.owner == firm and game.allows(lowest_bid(estimate.pipe))
   }
 
-  choices = grid.streets
+  now = outlook(game, game.pipes)
+  legal_pipes(game, firm).map(pipe => estimate(game, now, pipe))
+}
+
+fn legal_pipes(game: Game, firm: Firm) -> List<Pipe> {
+  claim every pipe in result { pipe.owner == firm and game.allows(lowest_bid(pipe)) }
+
+  grid.streets
     .flat_map(street => Gauge.all.map(gauge => Pipe { street, gauge, owner: firm }))
     .filter(pipe => game.refusal(lowest_bid(pipe)) is none)
-  now = outlook(game, game.pipes)
-  choices.map(pipe => estimate(game, now, pipe))
 }
 
 pub fn lowest_bid(pipe: Pipe) -> Bid { Bid { pipe, price: pipe.gauge.price } }
