@@ -44,8 +44,9 @@ their first letters.
 - No pipe carries more than its capacity.
 - At every junction, the steam that comes in by pipe or from the boilers equals the steam that goes
   out by pipe or into houses.
-- Each load pays one toll for each pipe that it borrows, and that pipe's owner receives it. A firm's
-  coins change only by its fares, pumping, tolls and winning bids.
+- Each load pays one toll for each pipe that it borrows, out of its firm's coins and into those of
+  that pipe's owner. A firm starts with 60 coins, and they change by exactly its fares, pumping,
+  tolls and winning bids. Tolls never change the three firms' total.
 - Every bid that a rival makes, and every bid of yours that's accepted, is for a thawed, empty
   street, covers the pipe's price, and is within the bidder's coins. No street gets two pipes,
   nobody goes into debt, and no bid wins against a higher one.

@@ -4,7 +4,7 @@ import ./firms { Firm, Order, firm_count }
 import ./flow { Flow }
 import ./grid { Street }
 import ./ground { Frost, Ground }
-import ./ledger { Ledger, records }
+import ./ledger { Ledger, income, records, tolls_cancel_out, trade }
 import ./dispatch
 import ./pipes { Pipe }
 import ./town { Town }
@@ -39,6 +39,9 @@ spec fn are_apart(pipes: [Pipe]) -> Bool {
 pub type Refusal = taken(Firm) | frozen(Frost) | below_price | unaffordable
 
 pub fn Game.new(take town: Town) -> Game {
+  claim every firm: Firm { result.coins(firm) == starting_coins }
+  claim result.pipes.is_empty() and result.history.is_empty()
+
   Game { ground: Ground.at_start(), town, flow: Flow.idle([]) }
 }
 
@@ -84,6 +87,8 @@ spec fn spent_by(firm: Firm, winners: [Bid]) -> Int {
   winners.sum(bid => if bid.pipe.owner == firm { bid.price } else { 0 })
 }
 
+spec fn Game.all_coins(self) -> Int { @coins(:you) + @coins(:ember) + @coins(:flint) }
+
 // The winners dig, the steam flows, the firms are paid, and then the ground thaws or freezes.
 pub fn Game.play_round(edit self, bids: [Bid]) {
   proved require not @is_over() and is_one_per_firm(bids)
@@ -93,13 +98,21 @@ pub fn Game.play_round(edit self, bids: [Bid]) {
     and (every winner in round.winners { bids.has(winner) })
     and @pipes == old @pipes + round.winners.map(winner => winner.pipe)
 
-  // A firm's coins change by what it earned, tolls included, and by a bid only if that won.
+  // A firm's coins change by what the steam earned it, tolls included, and by a bid only if that
+  // won.
   claim @history.last() is some(round) and every firm: Firm {
-    account = round.ledger.account(firm)
-    records(account, firm, @flow.loads)
-      and @coins(firm)
-        == (old self).coins(firm) + account.earnings() - spent_by(firm, round.winners)
+    @coins(firm)
+      == (old self).coins(firm) + income(firm, @flow.loads) - spent_by(firm, round.winners)
   }
+
+  // No toll is lost on its way, and none is received that wasn't paid.
+  claim @history.last() is some(round)
+    and @all_coins()
+      == (old self).all_coins() + trade(@flow.loads) - round.winners.sum(winner => winner.price)
+
+  // The round's ledger tells the same story.
+  claim @history.last() is some(round)
+    and every firm: Firm { records(round.ledger.account(firm), firm, @flow.loads) }
 
   claim @town == old @town
   claim @flow == dispatch.route_steam(@town, @pipes, (old self).order())
@@ -121,6 +134,9 @@ pub fn Game.play_round(edit self, bids: [Bid]) {
   }
 
   for firm in Firm.all { purses[Int(firm)] += ledger.account(firm).earnings() }
+  proof tolls_cancel_out(flow.loads)
+  prove spent_by(:you, winners) + spent_by(:ember, winners) + spent_by(:flint, winners)
+    == winners.sum(winner => winner.price)
 
   @purses = purses
   @ground = @ground.after(flow)

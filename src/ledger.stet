@@ -2,7 +2,7 @@
 import ./dispatch { fare }
 import ./firms { Firm, firm_count }
 import ./flow { Flow }
-import ./routes { Hop, Route, pumping_cost, toll }
+import ./routes { Hop, Route, pumping_cost, toll, walk_cost }
 
 pub data Account {
   warm_houses: Int = 0,
@@ -43,12 +43,52 @@ pub spec fn records(account: Account, firm: Firm, loads: [Route]) -> Bool {
     and account.tolls_received == loads.sum(load => tolls_to(firm, load.firm, load.hops))
 }
 
+spec fn balance(account: Account) -> Int {
+  account.warm_houses * fare - account.pumping - account.tolls_paid + account.tolls_received
+}
+
 spec fn is_in_profit(account: Account) -> Bool {
   account.warm_houses * fare >= account.pumping + account.tolls_paid and account.tolls_received >= 0
 }
 
+// What these loads are worth to a firm: the fares for its own, less what their routes cost, and a
+// toll each time that another's goes through its pipes. Claims need this to be independent of
+// Account, so don't write it in terms of `earnings`.
+pub spec fn income(firm: Firm, loads: [Route]) -> Int {
+  loads.sum(load => {
+    if load.firm == firm {
+      fare - walk_cost(load.hops, firm)
+    } else {
+      load.hops.count(hop => hop.owner == firm) * toll
+    }
+  })
+}
+
+// What the houses pay, less the pumping. Tolls have no part in it.
+pub spec fn trade(loads: [Route]) -> Int { loads.sum(load => fare - load.hops.size * pumping_cost) }
+
+// Between them, the firms get just what the trade brings in, since each toll is one's loss and
+// another's gain.
+pub proof fn tolls_cancel_out(loads: [Route]) {
+  claim income(:you, loads) + income(:ember, loads) + income(:flint, loads) == trade(loads)
+
+  if loads.last() is some(last) {
+    tolls_cancel_out(loads[..loads.size - 1])
+    prove every firm: Firm {
+      last.hops.count(hop => hop.owner != firm)
+        == last.hops.size - last.hops.count(hop => hop.owner == firm)
+    }
+
+    prove last.hops.count(hop => hop.owner == :you)
+        + last.hops.count(hop => hop.owner == :ember)
+        + last.hops.count(hop => hop.owner == :flint)
+      == last.hops.size
+  }
+}
+
 pub fn Ledger.of(flow: Flow) -> Ledger {
   claim every firm: Firm { records(result.account(firm), firm, flow.loads) }
+  claim every firm: Firm { balance(result.account(firm)) == income(firm, flow.loads) }
 
   // Selling steam never costs a firm money.
   claim if every load in flow.loads { load.cost < fare } {
