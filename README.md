@@ -49,7 +49,9 @@ their first letters.
   tolls and winning bids. Tolls never change the three firms' total.
 - Every bid that a rival makes, and every bid of yours that's accepted, is for a thawed, empty
   street, covers the pipe's price, and is within the bidder's coins. No street gets two pipes,
-  nobody goes into debt, and no bid wins against a higher one.
+  and nobody goes into debt.
+- Every street that gets a bid goes to its highest bidder, and a tie to the firm that's earlier in
+  the order, which rotates each round. The leaders are the firms with the most coins.
 - Each load takes a path that was the cheapest open to its firm when it was sent. No boiler sends
   more than it makes, no house buys twice, and no house stays cold that one more load could warm at
   a profit.
@@ -57,7 +59,7 @@ their first letters.
   street is thawed only if it's that near a working pipe or the yard.
 
 ## What's only tested
-- That the firms take turns, how ties go, that every street with a bid gets a winner, and who wins.
+- That the firms take turns at sending steam.
 - The yard's own thaw, and the rate at which ground refreezes.
 - The surveys, and that rivals bid at all and choose sensibly.
 - Making towns, reading commands, and all that's printed. test/audit.py plays 20 whole games against

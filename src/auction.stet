@@ -11,6 +11,10 @@ pub spec fn is_one_per_firm(bids: [Bid]) -> Bool {
   }
 }
 
+spec fn precedes(firm: Firm, other: Firm, order: Order) -> Bool {
+  firm != other and (firm == order[0] or other == order[2])
+}
+
 fn rank(firm: Firm, order: Order) -> Int { order.find(firm) else panic("an Order has every firm") }
 
 fn Bid.beats(self, other: Bid, order: Order) -> Bool {
@@ -22,6 +26,7 @@ fn Bid.beats(self, other: Bid, order: Order) -> Bool {
 // The highest bid for each street wins it, and a tie goes to the firm with precedence.
 pub fn winners(bids: [Bid], order: Order) -> List<Bid> {
   proved require is_one_per_firm(bids)
+  claim never panics
   claim is_one_per_firm(result) and every winner in result { bids.has(winner) }
   claim every j in 0..result.size {
     every i in 0..j { result[i].pipe.street != result[j].pipe.street }
@@ -31,6 +36,20 @@ pub fn winners(bids: [Bid], order: Order) -> List<Bid> {
     every bid in bids {
       bid.pipe.street != winner.pipe.street or bid.price <= winner.price
     }
+  }
+
+  // Of equal bids, the one that wins is from the firm that's earlier in the order.
+  claim every winner in result {
+    every bid in bids {
+      if bid != winner and bid.pipe.street == winner.pipe.street and bid.price == winner.price {
+        precedes(winner.pipe.owner, bid.pipe.owner, order)
+      }
+    }
+  }
+
+  // No bid is ignored: each wins its street, or loses it to another.
+  claim every bid in bids {
+    any winner in result { winner.pipe.street == bid.pipe.street }
   }
 
   bids.filter(bid => not bids.any(other => other.beats(bid, order)))

@@ -54,10 +54,19 @@ pub fn Game.rounds_left(self) -> Int { round_count - @history.size }
 
 pub fn Game.is_over(self) -> Bool { @rounds_left() <= 0 }
 
-pub fn Game.order(self) -> Order { firms.order_in(@round()) }
+pub fn Game.order(self) -> Order {
+  // The player is first in round 1, and each round the firm that was first goes to the back.
+  claim every turn, firm in result { Int(firm) == (@history.size + turn) % firm_count }
+
+  firms.order_in(@round())
+}
 
 // The firms with the most coins.
 pub fn Game.leaders(self) -> List<Firm> {
+  claim every firm: Firm {
+    result.has(firm) == (@coins(firm) == max(@coins(:you), max(@coins(:ember), @coins(:flint))))
+  }
+
   Firm.all.filter(firm => Firm.all.all(other => @coins(other) <= @coins(firm)))
 }
 
@@ -93,7 +102,13 @@ spec fn Game.all_coins(self) -> Int { @coins(:you) + @coins(:ember) + @coins(:fl
 pub fn Game.play_round(edit self, bids: [Bid]) {
   proved require not @is_over() and is_one_per_firm(bids)
   proved require every bid in bids { @allows(bid) }
-  claim @history.size == old @history.size + 1
+  claim @history.size == old @history.size + 1 and (old @history).is_prefix_of(@history)
+
+  // Every bid goes into the auction, and into the record.
+  claim @history.last() is some(round)
+    and round.bids == bids
+    and round.winners == auction.winners(bids, (old self).order())
+
   claim @history.last() is some(round)
     and (every winner in round.winners { bids.has(winner) })
     and @pipes == old @pipes + round.winners.map(winner => winner.pipe)
