@@ -3,6 +3,7 @@ import random
 import ./auction { Bid }
 import ./commands
 import ./dispatch { boiler_steam, fare }
+import ./firms { Firm }
 import ./game { Game, Refusal, round_count }
 import ./map
 import ./pipes { Gauge }
@@ -31,6 +32,17 @@ pub fn Session.prompt(self) -> Text {
 pub fn Session.respond(edit self, line: Str) -> Text {
   require not @is_over()
 
+  // A pass or a legal bid plays one round, and any other line leaves the game as it was.
+  claim if commands.parse(line) returns command {
+    match command {
+      :pass => is_next_round(old @game, @game, none)
+      :bid(bid) if (old @game).allows(bid) => is_next_round(old @game, @game, bid)
+      else => @game == old @game
+    }
+  } else {
+    @game == old @game
+  }
+
   command = commands.parse(line) catch mistake { return mistake.message }
   match command {
     :bid(bid) => {
@@ -49,9 +61,30 @@ pub fn Session.respond(edit self, line: Str) -> Text {
   }
 }
 
+// One round was played. Each rival was asked for its bid in the game as it stood, and the auction
+// had exactly what they and the player chose.
+spec fn is_next_round(earlier: Game, later: Game, yours: Bid?) -> Bool {
+  later.history.size == earlier.history.size + 1
+    and later.history.last() is some(round)
+    and bid_from(:you, round.bids) == yours
+    and has_heard(:ember, earlier, round.bids)
+    and has_heard(:flint, earlier, round.bids)
+}
+
+spec fn has_heard(rival: Firm, game: Game, bids: [Bid]) -> Bool {
+  any rivals.choose_bid(seen, firm, _) returned choice {
+    seen == game and firm == rival and bid_from(rival, bids) == choice
+  }
+}
+
+spec fn bid_from(firm: Firm, bids: [Bid]) -> Bid? {
+  bids.first_where(bid => bid.pipe.owner == firm)
+}
+
 fn Session.play(edit self, yours: Bid?) -> Text {
   proved require not @game.is_over()
   proved require if yours is some(bid) { bid.pipe.owner == :you and @game.allows(bid) }
+  claim is_next_round(old @game, @game, yours)
 
   embers = rivals.choose_bid(@game, :ember, edit @rng)
   flints = rivals.choose_bid(@game, :flint, edit @rng)
