@@ -56,7 +56,7 @@ their first letters.
   the order, which rotates each round. The leaders are the firms with the most coins.
 - Each load takes a path that was the cheapest open to its firm when it was sent. No boiler sends
   more than it makes, no house buys twice, and no house stays cold that one more load could warm at
-  a profit.
+  a profit. Routing the steam always ends, and never crashes.
 - A working pipe melts at least the frost that's described above, whoever owns it. After a round, a
   street is thawed only if it's that near a working pipe or the yard.
 

@@ -32,6 +32,8 @@ spec fn is_floor(town: Town, flow: Flow, firm: Firm, cost: Int) -> Bool {
 }
 
 pub fn route_steam(town: Town, pipes: [Pipe], order: Order) -> Flow {
+  claim terminates
+  claim never panics
   claim result.lines.map(line => line.pipe) == pipes
 
   // Each load makes a profit, and its firm had no cheaper way to warm a house when it was sent.
@@ -47,11 +49,14 @@ pub fn route_steam(town: Town, pipes: [Pipe], order: Order) -> Flow {
 
   var flow = Flow.idle(pipes)
   loop {
+    decreases steam_left(flow)
     invariant flow.lines.map(line => line.pipe) == pipes and is_within_limits(town, flow)
 
+    spec left = steam_left(flow)
     var has_sent = false
     for done, firm in order {
       invariant flow.lines.map(line => line.pipe) == pipes and is_within_limits(town, flow)
+      invariant steam_left(flow) <= left - Int(has_sent)
       invariant has_sent or every idle in order[..done] { is_floor(town, flow, idle, fare) }
 
       load = cheapest_load(town, flow, firm) else continue
@@ -70,6 +75,8 @@ spec fn is_within_limits(town: Town, flow: Flow) -> Bool {
     and (every firm: Firm { flow.sent_by(firm) <= boiler_steam })
     and (every junction: Junction { flow.warm_at(junction) <= town.houses[junction] })
 }
+
+spec fn steam_left(flow: Flow) -> Int { Firm.all.sum(firm => boiler_steam - flow.sent_by(firm)) }
 
 // A tie goes to the house that comes first in reading order.
 fn cheapest_load(town: Town, flow: Flow, firm: Firm) -> Route? {

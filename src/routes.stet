@@ -48,6 +48,8 @@ fn Route.followed_by(self, hop: Hop) -> Route {
 
 // Returns the cheapest route to each junction, or none where the open hops don't lead.
 pub fn cheapest_routes(firm: Firm, start: Junction, open: [Hop]) -> List<Route?> {
+  claim terminates
+  claim never panics
   claim are_routes(result, firm, start, open)
   claim is_settled(result, firm, start, open)
 
@@ -56,12 +58,15 @@ pub fn cheapest_routes(firm: Firm, start: Junction, open: [Hop]) -> List<Route?>
 
   // This is Bellman and Ford's method: take every shortcut, until a whole pass finds none.
   loop {
+    decreases (unreached(best), total_cost(best))
     invariant are_routes(best, firm, start, open) and has_no_detours(best)
 
+    spec at_first = best
     var has_changed = false
     for at, hop in open {
       invariant are_routes(best, firm, start, open) and has_no_detours(best)
       invariant best[start] is some(home) and home.cost == 0
+      invariant if has_changed { is_better(best, at_first) } else { best == at_first }
       invariant has_changed or every tried in open[..at] { not is_shortcut(best, firm, tried) }
 
       before = best[hop.from] else continue
@@ -73,6 +78,16 @@ pub fn cheapest_routes(firm: Firm, start: Junction, open: [Hop]) -> List<Route?>
     if not has_changed { return best }
   }
 }
+
+// Each shortcut reaches a new junction or an old one more cheaply, so they can't go on forever.
+spec fn is_better(best: [Route?], earlier: [Route?]) -> Bool {
+  unreached(best) < unreached(earlier)
+    or (unreached(best) == unreached(earlier) and total_cost(best) < total_cost(earlier))
+}
+
+spec fn unreached(best: [Route?]) -> Int { best.count(entry => entry is none) }
+
+spec fn total_cost(best: [Route?]) -> Int { best.sum(entry => entry?.cost else 0) }
 
 // Each entry leads from the start to its own junction, through open hops.
 pub spec fn are_routes(best: [Route?], firm: Firm, start: Junction, open: [Hop]) -> Bool {
