@@ -57,12 +57,12 @@ their first letters.
 - Each load takes a path that was the cheapest open to its firm when it was sent. No boiler sends
   more than it makes, no house buys twice, and no house stays cold that one more load could warm at
   a profit. Routing the steam always ends, and never crashes.
-- A working pipe melts at least the frost that's described above, whoever owns it. After a round, a
-  street is thawed only if it's that near a working pipe or the yard.
+- Every street's frost melts or grows exactly as described above, whoever owns the pipes. After a
+  round, a street is thawed only if it's that near a working pipe or the yard.
 
 ## What's only tested
 - That the firms take turns at sending steam.
-- The yard's own thaw, and the rate at which ground refreezes.
+- The frost at the start.
 - The surveys, and that rivals bid at all and choose sensibly.
 - Making towns, reading commands, and all that's printed. test/audit.py plays 20 whole games against
   the built program, and checks capacity, junctions, tolls, bids and frost from the printed text.

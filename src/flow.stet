@@ -66,9 +66,18 @@ pub fn Flow.idle(pipes: [Pipe]) -> Flow {
   Flow { lines, loads: [] }
 }
 
-pub fn Flow.sent_by(self, firm: Firm) -> Int { @loads.count(load => load.firm == firm) }
+// The limits on boilers and houses are stated with these two, so each has a claim of its own.
+pub fn Flow.sent_by(self, firm: Firm) -> Int {
+  claim result == @loads.sum(load => Int(load.firm == firm))
 
-pub fn Flow.warm_at(self, junction: Junction) -> Int { @loads.count(load => load.end == junction) }
+  @loads.count(load => load.firm == firm)
+}
+
+pub fn Flow.warm_at(self, junction: Junction) -> Int {
+  claim result == @loads.sum(load => Int(load.end == junction))
+
+  @loads.count(load => load.end == junction)
+}
 
 // Every passage that could take one more load.
 pub fn Flow.open_hops(self) -> List<Hop> {

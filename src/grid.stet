@@ -33,8 +33,18 @@ pub fn junction_at(column: Int, row: Int) -> Junction {
   row * columns + column
 }
 
+// One is just east or just south of the other.
+pub spec fn are_neighbors(a: Junction, b: Junction) -> Bool {
+  gap = max(a, b) - min(a, b)
+  gap == columns or (gap == 1 and a / columns == b / columns)
+}
+
 // The number of streets on the shortest walk between two junctions.
 pub fn distance(a: Junction, b: Junction) -> Int {
+  claim (result == 0) == (a == b)
+  claim (result == 1) == are_neighbors(a, b)
+  claim result >= 0
+
   (a % columns - b % columns).abs() + (a / columns - b / columns).abs()
 }
 
@@ -45,6 +55,10 @@ pub fn street_between(a: Junction, b: Junction) -> Street? {
 
 // The distance from a junction to the nearer end of the street.
 pub fn Street.distance_to(self, junction: Junction) -> Int {
+  // The claims about frost are stated with this function, and rely on these two distances.
+  claim (result <= 0) == (junction == @first or junction == @second)
+  claim (result <= 1) == (are_neighbors(junction, @first) or are_neighbors(junction, @second))
+
   min(distance(@first, junction), distance(@second, junction))
 }
 

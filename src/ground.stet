@@ -49,6 +49,14 @@ fn heat_at(flow: Flow, street: Street) -> Heat {
   if has_heat_within(flow, street, 1) { :near } else { :far }
 }
 
+spec fn is_heated(flow: Flow, street: Street, reach: Int) -> Bool {
+  street.distance_to(yard) <= reach or any line in flow.lines {
+    line.steam > 0
+      and (street.distance_to(line.pipe.street.first) <= reach
+        or street.distance_to(line.pipe.street.second) <= reach)
+  }
+}
+
 // The ground after one round of this flow.
 pub fn Ground.after(self, flow: Flow) -> Ground {
   // A working pipe melts two layers under the streets that meet it, and one under the next ones.
@@ -61,9 +69,21 @@ pub fn Ground.after(self, flow: Flow) -> Ground {
     }
   }
 
+  // The yard does the same. Heat doesn't add up, and a street that's far from any gains a layer.
+  claim every street: Street {
+    result.frost_at(street)
+      == if is_heated(flow, street, 0) {
+        max(@frost_at(street) - 2, 0)
+      } else if is_heated(flow, street, 1) {
+        max(@frost_at(street) - 1, 0)
+      } else {
+        min(@frost_at(street) + 1, deepest_frost)
+      }
+  }
+
   // A street with neither a working pipe nor the yard that near is frozen.
   claim every street: Street {
-    if result.is_thawed(street) {
+    if result.frost_at(street) == 0 {
       street.distance_to(yard) <= 1 or any line in flow.lines {
         line.steam > 0 and min(street.distance_to(line.from), street.distance_to(line.to)) <= 1
       }
