@@ -65,4 +65,5 @@ their first letters.
 - The frost at the start.
 - The surveys, and that rivals bid at all and choose sensibly.
 - Making towns, reading commands, and all that's printed. test/audit.py plays 20 whole games against
-  the built program, and checks capacity, junctions, tolls, bids and frost from the printed text.
+  the built program, and checks capacity, junctions, tolls, auctions, frost, the ledger and the
+  winner from the printed text, and that each rival bids in at least half of the rounds.

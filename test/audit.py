@@ -7,11 +7,14 @@ import os
 import random
 import re
 import subprocess
+from collections import Counter, namedtuple
 
 FIRMS = ["You", "Ember", "Flint"]
 YARD = (3, 2)
 CAPACITY = {"narrow": 5, "wide": 12}
 PRICE = {"narrow": 20, "wide": 35}
+
+Bid = namedtuple("Bid", "street price gauge has_won")
 
 
 def name(street):
@@ -25,6 +28,7 @@ class Screen:
         lines = text.splitlines()
         top = max(i for i, line in enumerate(lines) if line.split() == list("ABCDEFG")) + 1
         rows = [line[2:].ljust(77) for line in lines[top:top + 9]]
+        self.tally = lines[top + 9]
         self.sellers, self.frost, self.pipes = {}, {}, {}
         for y in range(5):
             for x in range(7):
@@ -53,6 +57,7 @@ def check_steam(screen):
         balance[source] -= steam
         balance[sink] += steam
     assert not any(balance.values())
+    assert screen.tally == f"Warm houses: {sum(map(len, screen.sellers.values()))} of 42."
 
 
 def check_frost(before, after):
@@ -62,18 +67,35 @@ def check_frost(before, after):
         assert frost == min(max(before.frost[street] + {0: -2, 1: -1}.get(gap, 1), 0), 4)
 
 
-def check_firm(firm, report, before, after, coins):
-    """Returns the firm's coins after the round, and the tolls that it received."""
-    thawed = [name(street) for street, frost in before.frost.items() if frost == 0]
-    spent = 0
-    if won := re.search(rf"^{firm} laid a (\w+) pipe in (\S+) for (\d+)", report, re.M):
-        spent = int(won[3])
-        assert won[2] in thawed and PRICE[won[1]] <= spent <= coins
-    elif lost := re.search(rf"^{firm} bid (\d+) for (\S+),", report, re.M):
-        assert lost[2] in thawed and PRICE["narrow"] <= int(lost[1]) <= coins
-    else:
-        assert f"{firm} passed." in report
+def read_bids(report):
+    """Each firm's bid, if it made one. A lost bid's gauge isn't printed."""
+    bids = {}
+    for firm in FIRMS:
+        if won := re.search(rf"^{firm} laid a (\w+) pipe in (\S+) for (\d+)\.$", report, re.M):
+            bids[firm] = Bid(won[2], int(won[3]), gauge=won[1], has_won=True)
+        elif lost := re.search(rf"^{firm} bid (\d+) for (\S+),", report, re.M):
+            bids[firm] = Bid(lost[2], int(lost[1]), gauge=None, has_won=False)
+        else:
+            assert f"{firm} passed." in report
+    return bids
 
+
+def check_auction(bids, order, before, after, coins):
+    thawed = [name(street) for street, frost in before.frost.items() if frost == 0]
+    pipes = {name(street): pipe[:2] for street, pipe in before.pipes.items()}
+    for firm, bid in bids.items():
+        assert bid.street in thawed and PRICE[bid.gauge or "narrow"] <= bid.price <= coins[firm]
+
+        # Of equal bids, max returns the first.
+        bidders = [other for other in order if other in bids and bids[other].street == bid.street]
+        assert bid.has_won == (firm == max(bidders, key=lambda other: bids[other].price))
+        if bid.has_won:
+            pipes[bid.street] = (firm[0], bid.gauge)
+    assert pipes == {name(street): pipe[:2] for street, pipe in after.pipes.items()}
+
+
+def check_firm(firm, report, after, coins, spent):
+    """Returns the firm's warm houses, its earnings, and the tolls that it received."""
     row = re.search(rf"^{firm}((?: +\d+){{7}})$", report, re.M)[1]
     warm, sales, pumping, tolls_out, tolls_in, earned, coins_now = map(int, row.split())
     assert warm == sum(sellers.count(firm[0]) for sellers in after.sellers.values()) <= 12
@@ -83,11 +105,22 @@ def check_firm(firm, report, before, after, coins):
     # Every load in the firm's pipes, apart from its own, has paid it a toll.
     carried = sum(pipe[2] for pipe in after.pipes.values() if pipe[0] == firm[0])
     assert tolls_in == 3 * (carried - (pumping - tolls_out // 3))
-    return coins_now, tolls_in
+    return warm, earned, tolls_in
+
+
+def check_ending(report, ledger, coins):
+    rows = re.findall(r"^(\d+|Total)((?: +\d+){9})$", report, re.M)
+    assert [label for label, _ in rows] == [*map(str, range(1, 13)), "Total"]
+    totals = [sum(column) for column in zip(*ledger)]
+    assert [list(map(int, figures.split())) for _, figures in rows] == ledger + [totals]
+
+    verdict, most = report.splitlines()[-1], max(coins.values())
+    assert verdict.endswith(f" with {most:,} coins.")
+    assert all((firm in verdict) == (coins[firm] == most) for firm in FIRMS)
 
 
 def play(town):
-    """Bids at random, and returns the tolls that changed hands."""
+    """Bids at random, and counts the tolls that changed hands and each firm's bids."""
     dice = random.Random(town)
     program = subprocess.Popen(
         [os.environ["PROGRAM"], "--town", str(town)],
@@ -102,13 +135,18 @@ def play(town):
                 break
         return reply
 
-    screen, coins, tolls = Screen(read_reply()), dict.fromkeys(FIRMS, 60), 0
-    for _ in range(12):
+    report = read_reply()
+    screen, coins, ledger, counts = Screen(report), dict.fromkeys(FIRMS, 60), [], Counter()
+    for played in range(12):
+        order = FIRMS[played % 3:] + FIRMS[:played % 3]
+        prompt = f"Round {played + 1} of 12 (order: {', '.join(order)}). You have {coins['You']:,} "
+        assert prompt in report
+
         thawed = [street for street, frost in screen.frost.items() if frost == 0]
         gauge = dice.choice(list(PRICE))
         price = PRICE[gauge] + dice.choice([0, 0, 15])
-        can_bid = thawed and price <= coins["You"]
-        move = f"bid {name(dice.choice(thawed))} {gauge} {price}" if can_bid else "pass"
+        street = name(dice.choice(thawed)) if thawed and price <= coins["You"] else None
+        move = f"bid {street} {gauge} {price}" if street else "pass"
         print(move, file=program.stdin, flush=True)
 
         report = read_reply()
@@ -116,17 +154,30 @@ def play(town):
         try:
             check_steam(screen)
             check_frost(before, screen)
+            bids = read_bids(report)
+            typed = [Bid(street, price, gauge, True), Bid(street, price, None, False)]
+            assert bids.get("You") in (typed if street else [None])
+            check_auction(bids, order, before, screen, coins)
+            counts.update(bids.keys())
+
+            ledger.append([])
             for firm in FIRMS:
-                coins[firm], received = check_firm(firm, report, before, screen, coins[firm])
-                tolls += received
+                spent = bids[firm].price if firm in bids and bids[firm].has_won else 0
+                warm, earned, received = check_firm(firm, report, screen, coins[firm], spent)
+                ledger[-1] += [warm, earned, spent]
+                coins[firm] += earned - spent
+                counts["tolls"] += received
         except AssertionError:
             print(f"town {town}, after {move}:\n{report}")
             raise
 
     assert program.wait() == 0
-    assert report.endswith(f" with {max(coins.values()):,} coins.\n")
-    return tolls
+    check_ending(report, ledger, coins)
+    return counts
 
 
 for town in range(1, 21):
-    assert play(town) > 0, f"nobody borrowed a pipe in town {town}"
+    counts = play(town)
+    assert counts["tolls"] > 0, f"nobody borrowed a pipe in town {town}"
+    for rival in FIRMS[1:]:
+        assert counts[rival] >= 6, f"{rival} bid in only {counts[rival]} rounds in town {town}"
