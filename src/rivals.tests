@@ -1,5 +1,5 @@
 import ./game { starting_coins }
-import ./helpers { pipe, town_with }
+import ./helpers { at, pipe, town_with }
 import ./town { Town }
 
 fn all_in(game: Game, name: Str, firm: Firm) -> Bid {
@@ -46,6 +46,52 @@ test "a rival varies its street and its price" {
   expect Set.of(bids.map(bid => bid?.pipe))
     == Set.of([some(pipe("C3-D3", :ember)), some(pipe("D3-E3", :ember))])
   expect bids.any(bid => bid?.price != bids[0]?.price)
+}
+
+// A narrow pipe that earns 5 a round, and does nothing else.
+fn plain_estimate() -> Estimate {
+  Estimate {
+    pipe: pipe("D3-E3", :ember),
+    gain: 5,
+    others_gain: 0,
+    thaws: 0,
+    traffic: 0,
+    lead: none,
+    others_lead: none,
+  }
+}
+
+fn worth_to(firm: Firm, estimate: Estimate) -> Int { worth(estimate, temper_of(firm), 10) }
+
+test "Ember hopes for more than Flint from what a trench opens up" {
+  plain = plain_estimate()
+  expect worth_to(each(Firm.ember, :flint), plain) == 10 * 5 - 20
+
+  lead = Lead { junction: at("F3"), houses: 3, gain: 18 }
+  for promising in [Estimate { ..plain, lead }, Estimate { ..plain, traffic: 4 }] {
+    expect worth_to(:ember, promising) > worth_to(:flint, promising) > worth_to(:flint, plain)
+  }
+}
+
+test "only Flint resents what a trench gives its competitors" {
+  plain = plain_estimate()
+  others_lead = Lead { junction: at("F3"), houses: 3, gain: 18 }
+  for generous in [Estimate { ..plain, others_gain: 20 }, Estimate { ..plain, others_lead }] {
+    expect worth_to(:ember, generous) == worth_to(:ember, plain)
+    expect worth_to(:flint, generous) < worth_to(:flint, plain)
+  }
+}
+
+test "Flint bids more than Ember for a contested street" {
+  game = Game.new(town_with([("E3", 3)]))
+  var rng = random.new(1)
+  totals = [Firm.ember, :flint].map(rival => {
+    List
+      .filled_by(40, _ => choose_bid(game, rival, edit rng)?.price else panic("it should bid"))
+      .sum()
+  })
+
+  expect totals[1] > totals[0]
 }
 
 test "a rival passes when a pipe can't pay for itself before spring" {
