@@ -50,6 +50,7 @@ their first letters.
 - Every bid that a rival makes, and every bid of yours that's accepted, is for a thawed, empty
   street, covers the pipe's price, and is within the bidder's coins. No street gets two pipes,
   and nobody goes into debt.
+- The survey that a rival chooses from covers every pipe that it could legally lay and afford.
 - A pass or a legal bid plays exactly one round, and any other line leaves the game as it was. In
   that round each rival is asked for its bid, and the auction gets just what they and you chose.
 - Every street that gets a bid goes to its highest bidder, and a tie to the firm that's earlier in
@@ -63,7 +64,7 @@ their first letters.
 ## What's only tested
 - That the firms take turns at sending steam.
 - The frost at the start.
-- The surveys, and that rivals bid at all and choose sensibly.
+- The figures in a survey, and that rivals bid at all and choose sensibly.
 - Making towns, reading commands, and all that's printed. test/audit.py plays 20 whole games against
   the built program, and checks capacity, junctions, tolls, auctions, frost, the ledger and the
   winner from the printed text, and that each rival bids in at least half of the rounds.

@@ -46,6 +46,7 @@ test "the survey lists the useful trenches, best first" {
     You, Rivals: the change in this round's earnings, if nobody else digs.
     Thaws: more streets that its heat would thaw. Traffic: loads to expect later.
     """
+  expect trenches(Game.new(town_with([("C3", 1), ("D4", 3)]))).lines()[1].starts_with("D3-D4")
   expect trenches(Game.new(town_with([("C3", 3), ("B3", 3)]))).contains("C3-D3 wide")
   expect trenches(Game.new(town_with([]))).starts_with("No trench")
 }

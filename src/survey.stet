@@ -38,16 +38,39 @@ pub fn survey(game: Game, firm: Firm) -> List<Estimate> {
     estimate.pipe.owner == firm and game.allows(lowest_bid(estimate.pipe))
   }
 
+  // A rival picks from these, so it would never bid on a trench that was left out.
+  claim every pipe: Pipe {
+    if pipe.owner == firm and game.allows(lowest_bid(pipe)) {
+      any estimate in result { estimate.pipe == pipe }
+    }
+  }
+
   now = outlook(game, game.pipes)
   legal_pipes(game, firm).map(pipe => estimate(game, now, pipe))
 }
 
 fn legal_pipes(game: Game, firm: Firm) -> List<Pipe> {
   claim every pipe in result { pipe.owner == firm and game.allows(lowest_bid(pipe)) }
+  claim every pipe: Pipe {
+    if pipe.owner == firm and game.allows(lowest_bid(pipe)) { result.has(pipe) }
+  }
 
-  grid.streets
-    .flat_map(street => Gauge.all.map(gauge => Pipe { street, gauge, owner: firm }))
-    .filter(pipe => game.refusal(lowest_bid(pipe)) is none)
+  possible_pipes(firm).filter(pipe => game.refusal(lowest_bid(pipe)) is none)
+}
+
+fn possible_pipes(firm: Firm) -> List<Pipe> {
+  claim every pipe: Pipe { result.has(pipe) == (pipe.owner == firm) }
+
+  var found = List<Pipe>()
+  for done, street in grid.streets {
+    invariant every pipe: Pipe {
+      found.has(pipe) == (pipe.owner == firm and grid.streets[..done].has(pipe.street))
+    }
+
+    for gauge in Gauge.all { found.push(Pipe { street, gauge, owner: firm }) }
+  }
+
+  found
 }
 
 pub fn lowest_bid(pipe: Pipe) -> Bid { Bid { pipe, price: pipe.gauge.price } }

@@ -1,5 +1,5 @@
 import ./helpers { at, pipe, town_with }
-import ./town
+import ./town { Town }
 
 fn estimate_of(game: Game, planned: Pipe) -> Estimate {
   survey(game, planned.owner).first_where(found => found.pipe == planned)
@@ -44,8 +44,25 @@ test "a pipe across an empty junction expects traffic too, whichever way it poin
   expect estimate_of(game, pipe(each("C3-D3", "D3-E3", "D2-D3", "D3-D4"), :you)).traffic == 2
 }
 
+test "a pipe that no steam can reach expects no traffic" {
+  var game = Game.new(town_with([("C3", 1), ("A1", 3), ("A2", 3), ("B1", 3)]))
+  game.play_round([lowest_bid(pipe("C3-D3", :ember))])
+  game.play_round([])  // C2-D2 needs another round to thaw.
+  expect estimate_of(game, pipe("C2-C3", :you)).traffic == 4
+  expect estimate_of(game, pipe("C2-D2", :you)).traffic == 0
+}
+
+test "a firm whose boiler has no steam to spare has no leads" {
+  game = Game.new(Town { houses: [3; grid.junction_count] })
+  laid = grid.streets
+    .filter(street => street.distance_to(yard) <= 1)
+    .map(street => Pipe { street, gauge: :wide, owner: :you })
+  expect not leads(game, outlook(game, [pipe("C3-D3", :you)]), :you).is_empty()
+  expect leads(game, outlook(game, laid), :you).is_empty()
+}
+
 test "the estimate is what the firm then earns, if nobody else digs" {
-  var game = Game.new(town.Town.generate(each(1..4)))
+  var game = Game.new(Town.generate(each(1..4)))
   for _ in 0..6 {
     best = survey(game, :you).max_by(found => found.gain) else break
     var idle = copy game
