@@ -19,6 +19,13 @@ test "a firm borrows pipes once the houses on its own are warm" {
   expect flow.loads.map(load => load.cost) == [1, 4, 1, 4]
 }
 
+test "of houses that cost the same, a firm takes the first in reading order" {
+  town = town_with([("D2", 1), ("C3", 1), ("E3", 1), ("D4", 1)])
+  laid = ["D3-E3", "D3-D4", "D2-D3", "C3-D3"].map(name => pipe(name, :you))
+  expect route_steam(town, laid, you_first).loads.map(load => load.end)
+    == ["D2", "C3", "E3", "D4"].map(at)
+}
+
 test "steam goes round a full pipe" {
   town = town_with([("D2", 3), ("D1", 3)])
   direct = [pipe("D2-D3", :you), pipe("D1-D2", :you, :wide)]

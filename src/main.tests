@@ -18,6 +18,27 @@ test "a town's number decides its map, and what the rivals do" with scenarios {
   })
 }
 
+test "with no number, the town varies" with scenarios {
+  with_tool(() => {
+    titles = List.filled_by(4, _ => Text(run_command("").stdout.lines()[0]))
+    expect Set.of(titles).size > 1
+  })
+}
+
+test "the help gives the README's prices" with scenarios {
+  with_tool(() => {
+    output = played("")
+    for sentence in [
+      "A narrow pipe costs 20 and carries 5 loads. A wide one costs 35 and carries 12.",
+      "send their 12 loads of steam",
+      "A house pays 14 for one load.",
+      "costs 1 for pumping, and a borrowed one also earns its owner a toll of 3.",
+    ] {
+      expect output.contains(sentence)
+    }
+  })
+}
+
 test "a bid plays a round" with scenarios {
   with_tool(() => {
     output = played("bid d3 d4 wide 45\n")

@@ -31,10 +31,11 @@ fn Town.build(edit self, blocks: [Houses], take sites: List<Junction>, edit rng:
   for at, houses in blocks { @houses[sites[at]] = houses }
 }
 
-test "every town has 42 houses, with six next to the yard and none in it" (seed: Int) {
+test "every town has 42 houses, with three pairs next to the yard and none in it" (seed: Int) {
   town = Town.generate(seed)
   expect town.house_count() == 42 and town.houses[yard] == 0
-  expect junctions.filter(site => distance(site, yard) == 1).sum(site => town.houses[site]) == 6
+  inner = junctions.filter(site => distance(site, yard) == 1).map(site => town.houses[site])
+  expect inner.sorted() == [0, 2, 2, 2]
 }
 
 expect Town.generate(1) == Town.generate(1) and Town.generate(1) != Town.generate(2)
