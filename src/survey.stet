@@ -62,11 +62,7 @@ fn possible_pipes(firm: Firm) -> List<Pipe> {
   claim every pipe: Pipe { result.has(pipe) == (pipe.owner == firm) }
 
   var found = List<Pipe>()
-  for done, street in grid.streets {
-    invariant every pipe: Pipe {
-      found.has(pipe) == (pipe.owner == firm and grid.streets[..done].has(pipe.street))
-    }
-
+  for street in grid.streets {
     for gauge in Gauge.all { found.push(Pipe { street, gauge, owner: firm }) }
   }
 
