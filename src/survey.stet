@@ -69,7 +69,11 @@ fn possible_pipes(firm: Firm) -> List<Pipe> {
   found
 }
 
-pub fn lowest_bid(pipe: Pipe) -> Bid { Bid { pipe, price: pipe.gauge.price } }
+pub fn lowest_bid(pipe: Pipe) -> Bid {
+  claim result.pipe == pipe and result.price == pipe.gauge.price
+
+  Bid { pipe, price: pipe.gauge.price }
+}
 
 fn estimate(game: Game, now: Outlook, pipe: Pipe) -> Estimate {
   claim result.pipe == pipe
