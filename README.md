@@ -61,10 +61,17 @@ their first letters.
 - Every street's frost melts or grows exactly as described above, whoever owns the pipes. After a
   round, a street is thawed only if it's that near a working pipe or the yard.
 
+## Where the proofs stop
+- They cover the game's state, from a command that has been read to the end of its round.
+- They take the prices, capacities and other numbers from the code's own constants.
+- Routing is proved to finish, but a whole round isn't. The other rules are proved for the rounds
+  that do finish, and any arithmetic or index that isn't proved safe is checked at run time.
+- They suppose that memory doesn't run out, and rely on the claims of Stet's own libraries.
+
 ## What's only tested
-- That the firms take turns at sending steam.
-- The frost at the start.
-- The figures in a survey, and that rivals bid at all and choose sensibly.
+- That the firms take turns at sending steam, and which of two equally cheap houses comes first.
+- That the numbers are the ones given above, the frost at the start, and that there are 12 rounds.
+- The figures in a survey, the rivals' tempers, and that rivals choose to bid at all, and sensibly.
 - Making towns, reading commands, and all that's printed. test/audit.py plays 20 whole games against
   the built program, and checks capacity, junctions, tolls, auctions, frost, the ledger and the
   winner from the printed text, and that each rival bids in at least half of the rounds.
