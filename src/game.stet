@@ -149,6 +149,14 @@ pub fn Game.play_round(edit self, bids: [Bid]) {
   }
 
   for firm in Firm.all { purses[Int(firm)] += ledger.account(firm).earnings() }
+
+  // Without this step, the claim about coins is proved only by the prover's longer search.
+  prove every firm: Firm {
+    purses[Int(firm)] == @coins(firm) + income(firm, flow.loads) - spent_by(firm, winners)
+  } by {
+    cases firm
+  }
+
   proof tolls_cancel_out(flow.loads)
   prove spent_by(:you, winners) + spent_by(:ember, winners) + spent_by(:flint, winners)
     == winners.sum(winner => winner.price)
