@@ -60,6 +60,22 @@ test "the survey leaves out a trench that only leads somewhere, once it's too la
   expect trenches(game).starts_with("No trench")
 }
 
+test "the survey offers no houses behind a street that stays frozen until spring" {
+  var game = Game.new(town_with([("C3", 1), ("A3", 3)]))
+  while game.rounds_left() > 3 { game.play_round([]) }
+  game.play_round([survey.lowest_bid(pipe("C3-D3", :you))])
+
+  // B3-C3 can be dug now, but A3-B3 would still have two layers of frost in the last round.
+  expect trenches(game).starts_with("No trench")
+}
+
+test "the last round's survey has only that round's earnings" {
+  var game = Game.new(town_with([("C3", 3), ("B3", 3)]))
+  while game.rounds_left() > 1 { game.play_round([]) }
+  expect trenches(game).lines().filter(line => line.starts_with("C3-D3"))
+    == ["C3-D3 narrow     20  +19     +20      0        0"]
+}
+
 test "the verdict names the richest firm, or all that tie" {
   expect verdict(after_one_round([("D2-D3", :ember, 20), ("D3-D4", :flint, 20)]))
     == "Spring has come. You win with 60 coins."
