@@ -1,3 +1,4 @@
+import random
 import ./helpers { at, pipe, town_with }
 import ./town { Town }
 
@@ -70,4 +71,53 @@ test "the estimate is what the firm then earns, if nobody else digs" {
     game.play_round([lowest_bid(best.pipe)])
     expect game.coins(:you) - idle.coins(:you) == best.gain - best.pipe.gauge.price
   }
+}
+
+// What really follows these bids, if nobody digs again.
+data Future {
+  diggable: Set<Street>,  // The streets that can be dug in any of the next four rounds.
+  is_steady: Bool,        // The same pipes kept working, as a survey supposes.
+}
+
+fn future(take game: Game, bids: [Bid]) -> Future {
+  game.play_round(bids)
+  var diggable = Set<Street>(), working = Set<List<Bool>>()
+  for _ in 0..min(4, game.rounds_left()) {
+    working.add(game.flow.lines.map(line => line.steam > 0))
+    for street in grid.streets {
+      if game.ground.is_thawed(street) and game.pipe_in(street) is none { diggable.add(street) }
+    }
+
+    game.play_round([])
+  }
+
+  Future { diggable, is_steady: working.size <= 1 }
+}
+
+test "what a survey says that a trench opens up is what playing on opens up" {
+  set_time_limit(120s)
+  seed = each(1..=8)
+  var game = Game.new(Town.generate(seed)), rng = random.new(seed), compared = 0, unsteady = 0
+  while not game.is_over() {
+    estimates = survey(game, Firm.all[rng.below(3)])
+    idle = future(game, [])
+    for found in estimates {
+      dug = future(game, [lowest_bid(found.pipe)])
+      if found.traffic > 0 { expect not dug.diggable.is_empty() }
+      if not (idle.is_steady and dug.is_steady) {
+        unsteady += 1
+        continue
+      }
+
+      compared += 1
+      expect found.thaws == dug.diggable.difference(idle.diggable).size
+      for lead in [found.lead, found.others_lead].filter_map(lead => lead) {
+        expect dug.diggable.any(street => street.distance_to(lead.junction) == 0)
+      }
+    }
+
+    game.play_round([rng.choice(estimates)].filter_map(chosen => lowest_bid(try chosen?.pipe)))
+  }
+
+  expect compared > 4 * unsteady
 }
