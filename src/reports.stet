@@ -74,7 +74,7 @@ pub fn trenches(game: Game) -> Text {
   estimates = survey.survey(game, :you)
   useful = estimates.filter(estimate => {
     if estimate.pipe.gauge is :wide and estimates.has(narrowed(estimate)) { return false }
-    estimate.gain > 0 or (estimate.lead is not none and game.rounds_left() > 1)
+    estimate.gain > 0 or estimate.lead is not none
   })
 
   if useful.is_empty() {

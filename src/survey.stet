@@ -12,9 +12,6 @@ import ./pipes { Gauge, Pipe }
 import ./routes { Route }
 import ./town { yard }
 
-// A survey looks ahead enough rounds for the weakest heat to melt the deepest frost.
-const horizon = deepest_frost
-
 // Cold houses that one more trench would reach, and roughly what that would earn each round.
 pub data Lead { junction: Junction, houses: Int, gain: Int }
 
@@ -29,7 +26,7 @@ pub data Estimate {
   others_lead: Lead?,  // The best that it opens up for a competitor.
 }
 
-// How the town would fare with some set of pipes.
+// How the town would fare with some set of pipes. `diggable` is what could be dug in a later round.
 data Outlook { flow: Flow, ledger: Ledger, diggable: List<Street> }
 
 // Estimates every pipe that the firm could lay now.
@@ -94,12 +91,17 @@ fn estimate(game: Game, now: Outlook, pipe: Pipe) -> Estimate {
   }
 }
 
+// How many rounds after this one a survey looks at: enough for the weakest heat to melt the deepest
+// frost, unless spring comes first.
+fn horizon(game: Game) -> Int { min(deepest_frost, game.rounds_left() - 1) }
+
 fn outlook(game: Game, pipes: [Pipe]) -> Outlook {
   flow = route_steam(game.town, pipes, game.order())
+  rounds = horizon(game)
   var ground = game.ground
-  for _ in 0..horizon { ground = ground.after(flow) }
+  for _ in 0..rounds { ground = ground.after(flow) }
   diggable = grid.streets.filter(street => {
-    ground.is_thawed(street) and not pipes.any(pipe => pipe.street == street)
+    rounds > 0 and ground.is_thawed(street) and not pipes.any(pipe => pipe.street == street)
   })
 
   Outlook { ledger: Ledger.of(flow), flow, diggable }
@@ -111,6 +113,8 @@ fn gain(now: Outlook, then: Outlook, firm: Firm) -> Int {
 
 // Supposes that half of the cold houses that lie straight on will use a pipe, if steam gets to it.
 fn traffic(game: Game, flow: Flow, line: Line) -> Int {
+  if horizon(game) <= 0 { return 0 }
+
   leads_out = distance(yard, line.from) < distance(yard, line.to)
   (inner, outer) = if leads_out { (line.from, line.to) } else { (line.to, line.from) }
   if inner != yard and not flow.lines.any(feed => feed.steam > 0 and feed.to == inner) { return 0 }
