@@ -1,5 +1,6 @@
 import ./auction { Bid }
 import ./helpers { pipe, town_with }
+import ./session { Session }
 
 fn after_one_round(bids: [(Str, Firm, Int)]) -> Game {
   var game = Game.new(town_with([("C3", 3), ("B3", 2), ("E3", 1)]))
@@ -74,6 +75,13 @@ test "the last round's survey has only that round's earnings" {
   while game.rounds_left() > 1 { game.play_round([]) }
   expect trenches(game).lines().filter(line => line.starts_with("C3-D3"))
     == ["C3-D3 narrow     20  +19     +20      0        0"]
+}
+
+test "the survey leaves out a wide pipe that would only open more for a rival" {
+  var session = Session.new(10)
+  for _ in 0..6 { _ = session.respond("pass") }
+  listing = session.respond("survey")
+  expect listing.contains("B1-B2 narrow") and not listing.contains("B1-B2 wide")
 }
 
 test "the verdict names the richest firm, or all that tie" {
