@@ -1,6 +1,9 @@
+import random
 import ./auction { Bid }
+import ./grid { Street }
 import ./helpers { pipe, town_with }
 import ./session { Session }
+import ./town { Town }
 
 fn after_one_round(bids: [(Str, Firm, Int)]) -> Game {
   var game = Game.new(town_with([("C3", 3), ("B3", 2), ("E3", 1)]))
@@ -82,6 +85,35 @@ test "the survey leaves out a wide pipe that would only open more for a rival" {
   for _ in 0..6 { _ = session.respond("pass") }
   listing = session.respond("survey")
   expect listing.contains("B1-B2 narrow") and not listing.contains("B1-B2 wide")
+}
+
+// What the player reads after a trench's price.
+fn printed_figures(estimate: Estimate) -> Text { trench_row(estimate)[2..].join(" ").trim_end() }
+
+test "a survey lists each useful outcome of a street once, with the cheapest pipe that gives it" {
+  set_time_limit(120s)
+  seed = each(1..=20)
+  var game = Game.new(Town.generate(seed)), rng = random.new(seed)
+  while not game.is_over() {
+    useful = survey.survey(game, :you).filter(found => found.gain > 0 or found.lead is not none)
+    var cheapest = Map<(Street, Text), Text>()
+    for found in useful.sorted_by(found => found.pipe.gauge.price) {
+      planned = found.pipe
+      figures = printed_figures(found)
+      row = "{planned.street} {planned.gauge.name} {planned.gauge.price} {figures}"
+      _ = cheapest.get_or_insert((planned.street, figures), row)
+    }
+
+    listed = trenches(game)
+      .lines()
+      .map(line => line.words().list().join(" "))
+      .filter(line => line.contains(" narrow ") or line.contains(" wide "))
+    expect listed.sorted() == cheapest.values().sorted()
+
+    digger = Firm.all[rng.below(3)]
+    earners = survey.survey(game, digger).filter(found => found.gain > 0)
+    game.play_round([rng.choice(earners)].filter_map(chosen => survey.lowest_bid(try chosen?.pipe)))
+  }
 }
 
 test "the verdict names the richest firm, or all that tie" {
