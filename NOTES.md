@@ -35,7 +35,8 @@ SPEC.md is a brief, so these were decided here.
 - Rivals use the same survey as you, and never see a bid. Ember is the more hopeful about what a
   trench opens up. Flint resents its competitors' gains, and bids higher for a contested street.
 - A survey supposes that nobody else digs. It lists only trenches that you can afford and that would
-  earn something now or lead to houses, and a wide pipe only where it differs from a narrow one.
+  earn something now or lead to houses, and a wide pipe only where its row would show other
+  figures than the narrow one's.
 - A survey looks four rounds ahead, with the steam running as it would in this round. It counts
   nothing that would thaw too late to be dug, so in the last round it shows only earnings.
 - A town's number also seeds the rivals, so the same commands replay the same game.

@@ -3,7 +3,6 @@ import unicode { Align }
 import ./firms { Firm }
 import ./game { Game, Round }
 import ./grid { junction_name }
-import ./pipes { Pipe }
 import ./survey { Estimate, Lead }
 
 // What came of each firm's bid, and the round's ledger.
@@ -73,7 +72,7 @@ fn spent(round: Round, firm: Firm) -> Int {
 pub fn trenches(game: Game) -> Text {
   estimates = survey.survey(game, :you)
   useful = estimates.filter(estimate => {
-    if estimate.pipe.gauge is :wide and estimates.has(narrowed(estimate)) { return false }
+    if estimates.any(other => is_cheaper_twin(other, estimate)) { return false }
     estimate.gain > 0 or estimate.lead is not none
   })
 
@@ -89,15 +88,20 @@ pub fn trenches(game: Game) -> Text {
     + "Thaws: more streets that its heat would thaw. Traffic: loads to expect later."
 }
 
-fn narrowed(estimate: Estimate) -> Estimate {
-  Estimate { ..estimate, pipe: Pipe { ..estimate.pipe, gauge: :narrow } }
+// An estimate also has figures that aren't printed, so this compares only those that are.
+fn is_cheaper_twin(twin: Estimate, estimate: Estimate) -> Bool {
+  twin.pipe.street == estimate.pipe.street
+    and twin.pipe.gauge.price < estimate.pipe.gauge.price
+    and prospects(twin) == prospects(estimate)
 }
 
 fn trench_row(estimate: Estimate) -> List<Text> {
   pipe = estimate.pipe
+  ["{pipe.street} {pipe.gauge.name}", "{pipe.gauge.price}"][..] + prospects(estimate)
+}
+
+fn prospects(estimate: Estimate) -> List<Text> {
   [
-    "{pipe.street} {pipe.gauge.name}",
-    "{pipe.gauge.price}",
     signed(estimate.gain),
     signed(estimate.others_gain),
     "{estimate.thaws}",
