@@ -53,6 +53,16 @@ test "a pipe that no steam can reach expects no traffic" {
   expect estimate_of(game, pipe("C2-D2", :you)).traffic == 0
 }
 
+test "near spring, traffic comes only from houses whose streets thaw in time" {
+  var game = Game.new(town_with([("C3", 1), ("B3", 2), ("A1", 3), ("A5", 3)]))
+  planned = pipe("C3-D3", :you, :wide)
+  expect estimate_of(game, planned).traffic == 4
+
+  rounds = each(2, 3, 4)
+  while game.rounds_left() > rounds { game.play_round([]) }
+  expect estimate_of(game, planned).traffic == 1  // This is half of B3.
+}
+
 test "a firm whose boiler has no steam to spare has no leads" {
   game = Game.new(Town { houses: [3; grid.junction_count] })
   laid = grid.streets
