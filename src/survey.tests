@@ -86,11 +86,13 @@ test "the estimate is what the firm then earns, if nobody else digs" {
 // What really follows these bids, if nobody digs again.
 data Future {
   diggable: Set<Street>,  // The streets that can be dug in any of the next four rounds.
+  customers: Int,         // The houses that are left cold, at the ends of those streets.
   is_steady: Bool,        // The same pipes kept working, as a survey supposes.
 }
 
 fn future(take game: Game, bids: [Bid]) -> Future {
   game.play_round(bids)
+  cold = grid.junctions.map(site => game.town.houses[site] - game.flow.warm_at(site))
   var diggable = Set<Street>(), working = Set<List<Bool>>()
   for _ in 0..min(4, game.rounds_left()) {
     working.add(game.flow.lines.map(line => line.steam > 0))
@@ -101,7 +103,10 @@ fn future(take game: Game, bids: [Bid]) -> Future {
     game.play_round([])
   }
 
-  Future { diggable, is_steady: working.size <= 1 }
+  customers = grid.junctions
+    .filter(site => diggable.any(street => street.distance_to(site) == 0))
+    .sum(site => cold[site])
+  Future { diggable, customers, is_steady: working.size <= 1 }
 }
 
 test "what a survey says that a trench opens up is what playing on opens up" {
@@ -121,6 +126,7 @@ test "what a survey says that a trench opens up is what playing on opens up" {
 
       compared += 1
       expect found.thaws == dug.diggable.difference(idle.diggable).size
+      if game.rounds_left() <= 4 { expect 2 * found.traffic <= dug.customers }
       for lead in [found.lead, found.others_lead].filter_map(lead => lead) {
         expect dug.diggable.any(street => street.distance_to(lead.junction) == 0)
       }
