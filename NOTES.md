@@ -37,8 +37,10 @@ SPEC.md is a brief, so these were decided here.
 - A survey supposes that nobody else digs. It lists only trenches that you can afford and that would
   earn something now or lead to houses, and a wide pipe only where its row would show other
   figures than the narrow one's.
-- A survey looks four rounds ahead, with the steam running as it would in this round. It counts
-  nothing that would thaw too late to be dug, so in the last round it shows only earnings.
+- A survey looks four rounds ahead, with the steam running as it would in this round. From round 9
+  on, it counts nothing that would thaw too late to be dug, so in round 12 it shows only earnings.
+- A survey's traffic is a guess: half of the cold houses that lie straight on from the yard, up to
+  the pipe's spare room.
 - A town's number also seeds the rivals, so the same commands replay the same game.
 - A mistake or a refused bid doesn't use up the round. The end of the input ends the game, and
   nothing is saved.

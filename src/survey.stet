@@ -83,7 +83,7 @@ fn estimate(game: Game, now: Outlook, pipe: Pipe) -> Estimate {
     gain: gain(now, then, firm),
     others_gain: others.sum(other => gain(now, then, other)),
     thaws: then.diggable.count(street => not now.diggable.has(street)),
-    traffic: traffic(game, then.flow, then.flow.lines[game.pipes.size]),
+    traffic: traffic(game, then, then.flow.lines[game.pipes.size]),
     lead: new_lead(game, now, then, firm),
     others_lead: others
       .filter_map(other => new_lead(game, now, then, other))
@@ -112,18 +112,23 @@ fn gain(now: Outlook, then: Outlook, firm: Firm) -> Int {
 }
 
 // Supposes that half of the cold houses that lie straight on will use a pipe, if steam gets to it.
-fn traffic(game: Game, flow: Flow, line: Line) -> Int {
-  if horizon(game) <= 0 { return 0 }
-
+fn traffic(game: Game, view: Outlook, line: Line) -> Int {
+  flow = view.flow
   leads_out = distance(yard, line.from) < distance(yard, line.to)
   (inner, outer) = if leads_out { (line.from, line.to) } else { (line.to, line.from) }
   if inner != yard and not flow.lines.any(feed => feed.steam > 0 and feed.to == inner) { return 0 }
 
   beyond = grid.junctions.filter(junction => {
     distance(yard, junction) == distance(yard, outer) + distance(outer, junction)
+      and may_thaw_in_time(game, view, junction)
   })
 
   min(beyond.sum(junction => cold_at(game, flow, junction)) / 2, line.room())
+}
+
+// While the winter outlasts the horizon, the pipes might still get anywhere.
+fn may_thaw_in_time(game: Game, view: Outlook, junction: Junction) -> Bool {
+  horizon(game) == deepest_frost or view.diggable.any(street => street.distance_to(junction) == 0)
 }
 
 fn cold_at(game: Game, flow: Flow, junction: Junction) -> Int {
