@@ -64,8 +64,10 @@ their first letters.
 ## Where the proofs stop
 - They cover the game's state, from a command that has been read to the end of its round.
 - They take the prices, capacities and other numbers from the code's own constants.
-- Routing is proved to finish, but a whole round isn't. The other rules are proved for the rounds
-  that do finish, and any arithmetic or index that isn't proved safe is checked at run time.
+- Once its bids are in, a round is proved to end, but not that its sums of coins can't overflow.
+  Choosing the rivals' bids and printing aren't proved to end or never to crash. The other rules are
+  proved for the rounds that do finish, and any arithmetic or index that isn't proved safe is
+  checked at run time.
 - They suppose that memory doesn't run out, and rely on the claims of Stet's own libraries.
 
 ## What's only tested

@@ -102,6 +102,7 @@ spec fn Game.all_coins(self) -> Int { @coins(:you) + @coins(:ember) + @coins(:fl
 pub fn Game.play_round(edit self, bids: [Bid]) {
   proved require not @is_over() and is_one_per_firm(bids)
   proved require every bid in bids { @allows(bid) }
+  claim terminates
   claim @history.size == old @history.size + 1 and (old @history).is_prefix_of(@history)
 
   // Every bid goes into the auction, and into the record.
