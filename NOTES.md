@@ -34,6 +34,7 @@ SPEC.md is a brief, so these were decided here.
   the yard's four streets are thawed.
 - Rivals use the same survey as you, and never see a bid. Ember is the more hopeful about what a
   trench opens up. Flint resents its competitors' gains, and bids higher for a contested street.
+- A rival passes unless it expects some trench to bring in more than its list price.
 - A survey supposes that nobody else digs. It lists only trenches that you can afford and that would
   earn something now or lead to houses, and a wide pipe only where its row would show other
   figures than the narrow one's.

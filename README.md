@@ -50,7 +50,8 @@ their first letters.
 - Every bid that a rival makes, and every bid of yours that's accepted, is for a thawed, empty
   street, covers the pipe's price, and is within the bidder's coins. No street gets two pipes,
   and nobody goes into debt.
-- The survey that a rival chooses from covers every pipe that it could legally lay and afford.
+- The survey that a rival chooses from covers every pipe that it could legally lay and afford. Its
+  shortlist has only trenches that it rates above their list price. The rating is only tested.
 - A pass or a legal bid plays exactly one round, and any other line leaves the game as it was. In
   that round each rival is asked for its bid, and the auction gets just what they and you chose.
 - Every street that gets a bid goes to its highest bidder, and a tie to the firm that's earlier in

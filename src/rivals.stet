@@ -59,6 +59,9 @@ fn shortlist(game: Game, firm: Firm, temper: Temper) -> List<Estimate> {
     choice.pipe.owner == firm and game.allows(lowest_bid(choice.pipe))
   }
 
+  // A trench that would only break even isn't worth digging.
+  claim every choice in result { worth(choice, temper, game.rounds_left()) > 0 }
+
   rounds = game.rounds_left()
   rated = survey.survey(game, firm).map(estimate => (estimate, worth(estimate, temper, rounds)))
   best = rated.map(((_, value)) => value).max() else return []
