@@ -83,6 +83,12 @@ test "help and the map can be shown again, and quit stops the reading" with scen
   })
 }
 
+test "the player can quit in the middle of a game" with scenarios {
+  with_tool(() => {
+    expect played("pass\npass\nquit\npass\n").ends_with("You leave town before the thaw.\n")
+  })
+}
+
 test "the game ends by itself after the last round" with scenarios {
   set_time_limit(120s)
   with_tool(() => {

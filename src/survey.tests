@@ -72,6 +72,13 @@ test "a firm whose boiler has no steam to spare has no leads" {
   expect leads(game, outlook(game, laid), :you).is_empty()
 }
 
+test "houses are no lead for a firm whose tolls would eat the whole fare" {
+  game = Game.new(town_with([("A2", 1), ("A1", 2)]))
+  view = outlook(game, ["C3-D3", "B3-C3", "A3-B3", "A2-A3"].map(name => pipe(name, :flint)))
+  expect leads(game, view, :flint).map(lead => lead.junction) == [at("A1")]
+  expect leads(game, view, :you).is_empty()
+}
+
 test "the estimate is what the firm then earns, if nobody else digs" {
   var game = Game.new(Town.generate(each(1..4)))
   for _ in 0..6 {
@@ -81,6 +88,30 @@ test "the estimate is what the firm then earns, if nobody else digs" {
     game.play_round([lowest_bid(best.pipe)])
     expect game.coins(:you) - idle.coins(:you) == best.gain - best.pipe.gauge.price
   }
+}
+
+test "the estimate for competitors is what they then gain or lose between them" {
+  var losses = 0
+  for seed in 1..4 {
+    var game = Game.new(Town.generate(seed))
+    while not game.is_over() {
+      idle = rivals_coins_after(game, [])
+      for found in survey(game, :you) {
+        expect found.others_gain == rivals_coins_after(game, [lowest_bid(found.pipe)]) - idle
+        if found.others_gain < 0 { losses += 1 }
+      }
+
+      best = Firm.all.map(firm => survey(game, firm).max_by(found => found.gain))
+      game.play_round(best.filter_map(chosen => lowest_bid(try chosen?.pipe)))
+    }
+  }
+
+  expect losses > 0
+}
+
+fn rivals_coins_after(take game: Game, bids: [Bid]) -> Int {
+  game.play_round(bids)
+  game.coins(:ember) + game.coins(:flint)
 }
 
 // What really follows these bids, if nobody digs again.
