@@ -12,6 +12,13 @@ SPEC.md is a brief, so these were decided here.
   what makes leaking heat a risk.
 - **Cheapest for whom?** The firms take turns to send one load, each by its own cheapest open path.
   Earlier loads aren't moved to make room, so the round's total cost may not be the least possible.
+  In about 3 rounds of 100 in computer play, a house stays cold only because an earlier load set a
+  pipe's direction. Rerouting could warm it, but would change the earlier firm's path and tolls.
+- **Who gets the toll when two paths cost the same?** The owners along the path that's found first,
+  which depends on the order in which the pipes were laid. Loads could take turns instead.
+- **How good must an estimate be?** A survey's traffic ignores full pipes upstream. A rival takes a
+  trench's gain in this round to hold until spring, though the rotating order changes it: one house
+  next to the yard pays the digger 13 or 3. Both could be modeled, for sharper rivals.
 
 ## Rules that must always hold
 1. No pipe carries more than its capacity.

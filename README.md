@@ -56,9 +56,10 @@ their first letters.
   that round each rival is asked for its bid, and the auction gets just what they and you chose.
 - Every street that gets a bid goes to its highest bidder, and a tie to the firm that's earlier in
   the order, which rotates each round. The leaders are the firms with the most coins.
-- Each load takes a path that was the cheapest open to its firm when it was sent. No boiler sends
-  more than it makes, no house buys twice, and no house stays cold that one more load could warm at
-  a profit. Routing the steam always ends, and never crashes.
+- Each load takes a path that was the cheapest open to its firm when it was sent. A pipe is open if
+  it has room and no steam is coming the other way. No boiler sends more than it makes, and no house
+  buys twice. No house stays cold that a firm with steam left could reach by open pipes at a profit,
+  though moving earlier loads might warm more. Routing the steam always ends, and never crashes.
 - Every street's frost melts or grows exactly as described above, whoever owns the pipes. After a
   round, a street is thawed only if it's that near a working pipe or the yard.
 
