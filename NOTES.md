@@ -1,35 +1,39 @@
 # Notes
 
 ## Open questions about the spec
-SPEC.md is a brief, so these were decided here.
-- **Who wins?** The firm with the most coins when winter ends. Warm houses count only through what
-  they pay.
-- **What is a bid?** A sealed offer for one street, one per firm per round. The highest offer for a
-  street wins it, and the losers pay nothing.
-- **Where does steam come from?** All three boilers share one yard in the middle of town. With a
-  boiler in each corner, the firms kept to their own districts and almost never paid a toll.
-- **Must a trench touch the digger's own pipes?** No. Thawed ground is open to everybody, which is
-  what makes leaking heat a risk.
-- **Cheapest for whom?** The firms take turns to send one load, each by its own cheapest open path.
-  Earlier loads aren't moved to make room, so the round's total cost may not be the least possible.
-  In about 3 rounds of 100 in computer play, a house stays cold only because an earlier load set a
-  pipe's direction. Rerouting could warm it, but would change the earlier firm's path and tolls.
-- **Who gets the toll when two paths cost the same?** The owners along the path that's found first,
-  which depends on the order in which the pipes were laid. Loads could take turns instead.
-- **How good must an estimate be?** A survey's traffic ignores full pipes upstream. A rival takes a
-  trench's gain in this round to hold until spring, though the rotating order changes it: one house
-  next to the yard pays the digger 13 or 3. Both could be modeled, for sharper rivals.
+- **Does a survey's look ahead follow the forecast in the steam, as well as in the thaw?** Here it
+  does: a pipe that a snap's prices would leave idle thaws nothing in that snap. It could keep this
+  round's steam instead.
 
 ## Rules that must always hold
 1. No pipe carries more than its capacity.
 2. The steam that enters a junction equals the steam that leaves it.
-3. Every toll that's paid is received by that pipe's owner.
+3. In any weather, every toll that's paid is received by that pipe's owner.
 4. Rivals never bid on a trench that they can't afford or legally dig.
 5. Nobody lays a pipe in frozen ground or on top of another, or goes into debt.
-6. Every working pipe thaws the ground around it, for everybody.
-7. Steam takes the cheapest path that's open, and no boiler sends more than it makes.
+6. In any weather, every working pipe thaws the ground around it, for everybody.
+7. Steam takes the cheapest open path at that round's prices, and no boiler sends more than it makes.
+8. A pipe is lagged only by its owner, only once, for 10 coins that it has, and never in a round in
+   which that firm bids.
+9. The forecast always comes true, in the prices and in the thaw.
 
 ## Other rules that a player would notice
+- The firm with the most coins when winter ends wins. Warm houses count only through what they pay.
+- A bid is a sealed offer for one street, one per firm per round. The losers pay nothing.
+- All three boilers share one yard in the middle of town.
+- A trench needn't touch the digger's own pipes. Thawed ground is open to everybody.
+- Each load takes its own firm's cheapest open path. Earlier loads aren't moved to make room, even
+  if that would lower the round's total cost or warm another house.
+- Of two paths that cost the same, a load takes the one that's found first, which depends on the
+  order in which the pipes were laid. Lagging a pipe doesn't change that order.
+- Five rounds are cold snaps: 3 or 4, 6 or 7, 9 or 10, 11 and 12. The town's number decides which.
+- In a snap a house pays 20. A bare pipe then costs 3 for pumping and 3 in toll, and a lagged one 1
+  and 4.
+- A lagged working pipe melts one layer in the streets that meet it, and nothing further out. In a
+  snap, so do the yard and all working pipes. A street takes the strongest heat that reaches it.
+- Lagging can't be outbid, works in the same round and lasts for good. The pipe may be idle, or under
+  frost. A refusal gives the first reason of these: no pipe, another firm's, already lagged, too
+  few coins.
 - The order of the firms rotates each round, starting with you. It settles tied bids, and says who
   sends steam first. A firm that loses its bid digs nothing that round.
 - A pipe works in the round that it's laid. It can't be widened, sold or removed, and frost doesn't
@@ -41,15 +45,23 @@ SPEC.md is a brief, so these were decided here.
   the yard's four streets are thawed.
 - Rivals use the same survey as you, and never see a bid. Ember is the more hopeful about what a
   trench opens up. Flint resents its competitors' gains, and bids higher for a contested street.
-- A rival passes unless it expects some trench to bring in more than its list price.
+- A rival digs only if it expects more than the list price back, and lags only if it expects more
+  than 10 coins back for itself. It does whichever it rates higher, and digs if they're equal.
+- A rival works out a gain for each kind of weather, and adds those up by the forecast. It takes
+  this round's order to hold until spring, though the rotating order changes the gain.
 - A survey supposes that nobody else digs. It lists only trenches that you can afford and that would
   earn something now or lead to houses, and a wide pipe only where its row would show other
   figures than the narrow one's.
-- A survey looks four rounds ahead, with the steam running as it would in this round. From round 9
-  on, it counts nothing that would thaw too late to be dug, so in round 12 it shows only earnings.
+- A survey looks at the next four rounds, with the forecast's weather and this round's order, and
+  counts a street that could be dug in any of them. From round 9 on, it counts nothing that would
+  thaw too late to be dug, so in round 12 it shows only earnings.
+- A trench opens the way to houses only if they could be warmed at a profit in some weather that's
+  still to come once their street has thawed.
+- A survey lists each pipe that you could lag now and that would then earn you more if this round
+  were a snap. Pipes that gain the same are in the order in which they were laid.
 - A survey's traffic is a guess: half of the cold houses that lie straight on from the yard, up to
-  the pipe's spare room.
+  the pipe's spare room, both as in this round. It ignores full pipes upstream.
 - A town's number also seeds the rivals, so the same commands replay the same game.
-- A mistake or a refused bid doesn't use up the round. The end of the input ends the game, and
-  nothing is saved.
+- A mistake or a refused bid or lag doesn't use up the round. The end of the input ends the game,
+  and nothing is saved.
 - Firms with equal coins at the end share the win.
