@@ -3,10 +3,10 @@ import ./auction { Bid }
 import ./grid { Junction }
 import ./pipes { Gauge, Pipe }
 
-pub type Command = bid(Bid) | pass | survey | map | ledger | help | quit
+pub type Command = bid(Bid) | pass | survey | forecast | map | ledger | help | quit
 
 pub table Mistake | message: Str {
-  unknown_command | "That isn't a command. Try bid, pass, survey, map, ledger, help or quit."
+  unknown_command | "That isn't a command. Try bid, pass, survey, forecast, map, ledger, help or quit."
   bad_bid         | "Write a bid like this: bid D3 E3, or bid D3 E3 wide, or bid D3 E3 wide 40."
   no_junction     | "Junctions run from A1 to G5."
   no_street       | "A trench joins two junctions that are next to each other, such as D3 and E3."
@@ -22,6 +22,7 @@ pub fn parse(line: Str) -> Command {
     ["bid" | "b", ..] => :bid(parse_bid(words[1..]))
     ["pass" | "p"] => :pass
     ["survey" | "s"] => :survey
+    ["forecast" | "f"] => :forecast
     ["map" | "m"] => :map
     ["ledger" | "l"] => :ledger
     ["help" | "h" | "?"] => :help

@@ -16,9 +16,10 @@ test "a faulty bid says what's wrong" {
 }
 
 test "each other command has a word and a letter" {
-  commands = [Command.pass, :survey, :map, :ledger, :help, :quit]
-  expect ["pass", "survey", "map", "ledger", "help", "quit"].map(word => parse(word)) == commands
-  expect ["p", "s", "m", "l", "h", "Q"].map(letter => parse(letter)) == commands
+  commands = [Command.pass, :survey, :forecast, :map, :ledger, :help, :quit]
+  expect ["pass", "survey", "forecast", "map", "ledger", "help", "quit"].map(word => parse(word))
+    == commands
+  expect ["p", "s", "f", "m", "l", "h", "Q"].map(letter => parse(letter)) == commands
   expect parse(each("", "dig", "pass 2")) fails :unknown_command
 }
 

@@ -8,6 +8,7 @@ import ./ledger { Ledger, income, records, tolls_cancel_out, trade }
 import ./dispatch
 import ./pipes { Pipe }
 import ./town { Town }
+import ./weather { Weather }
 
 pub const round_count = 12
 pub const starting_coins = 60
@@ -53,6 +54,9 @@ pub fn Game.round(self) -> Size { @history.size + 1 }
 pub fn Game.rounds_left(self) -> Int { round_count - @history.size }
 
 pub fn Game.is_over(self) -> Bool { @rounds_left() <= 0 }
+
+// The weather of the round that's played next.
+pub fn Game.weather(self) -> Weather { @town.forecast.weather_in(@round()) }
 
 pub fn Game.order(self) -> Order {
   // The player is first in round 1, and each round the firm that was first goes to the back.

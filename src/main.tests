@@ -44,7 +44,7 @@ test "a bid plays a round" with scenarios {
     output = played("bid d3 d4 wide 45\n")
     expect output.contains("You laid a wide pipe in D3-D4 for 45.\n")
     expect output.ends_with(
-      "Round 2 of 12 (order: Ember, Flint, You). You have 41 coins. Bid or pass?\n"
+      "Round 2 of 12 (order: Ember, Flint, You). You have 41 coins. It's mild. Bid or pass?\n"
     )
   })
 }
@@ -58,12 +58,26 @@ test "a mistake or a question is answered, and doesn't use up the round" with sc
     ("dig", "That isn't a command."),
     ("", "That isn't a command."),
     ("survey", "3 houses at E2\n"),
+    ("forecast", "11, 12. The other rounds are mild.\n"),
     ("ledger", "\nTotal "),
   )
 
   with_tool(() => {
     output = played("{line}\n")
     expect output.contains(answer) and output.count("Round 1 of 12") == 2
+  })
+}
+
+test "the opening and the command give the forecast, and the prompts follow it" with scenarios {
+  with_tool(() => {
+    output = played("pass\npass\npass\nf\n")
+    expect output.count(
+      "Forecast: cold snaps in rounds 3, 6, 10, 11, 12. The other rounds are mild.\n"
+    ) == 2
+    prompts = output.lines().filter(line => line.ends_with("Bid or pass?"))
+    expect prompts.map(line => line.contains("It's a cold snap."))
+      == [false, false, true, false, false]
+    expect prompts.all(line => line.contains("It's mild.") != line.contains("snap"))
   })
 }
 

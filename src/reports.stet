@@ -5,6 +5,11 @@ import ./game { Game, Round }
 import ./grid { junction_name }
 import ./survey { Estimate, Lead }
 
+pub fn forecast(game: Game) -> Text {
+  rounds = game.town.forecast.snaps.map(round => "{round}").join(", ")
+  "Forecast: cold snaps in rounds {rounds}. The other rounds are mild."
+}
+
 // What came of each firm's bid, and the round's ledger.
 pub fn latest_round(game: Game) -> Text {
   round = game.history.last() else panic("a round has been played")

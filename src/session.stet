@@ -21,12 +21,15 @@ pub fn Session.new(town_number: Int) -> Session {
 
 pub fn Session.is_over(self) -> Bool { @has_quit or @game.is_over() }
 
-pub fn Session.opening(self) -> Text { "{help()}\n\n{@map_with_key()}" }
+pub fn Session.opening(self) -> Text {
+  "{help()}\n\n{@map_with_key()}\n\n{reports.forecast(@game)}"
+}
 
 pub fn Session.prompt(self) -> Text {
   coins = @game.coins(:you).with_noun("coin", "coins")
   order = @game.order().map(firm => firm.title).join(", ")
-  "Round {@game.round()} of {round_count} (order: {order}). You have {coins}. Bid or pass?"
+  "Round {@game.round()} of {round_count} (order: {order}). You have {coins}. "
+    + "It's {@game.weather().description}. Bid or pass?"
 }
 
 pub fn Session.respond(edit self, line: Str) -> Text {
@@ -51,6 +54,7 @@ pub fn Session.respond(edit self, line: Str) -> Text {
     }
     :pass => @play(none)
     :survey => reports.trenches(@game)
+    :forecast => reports.forecast(@game)
     :map => @map_with_key()
     :ledger => reports.ledger(@game)
     :help => help()
@@ -132,6 +136,7 @@ fn help() -> Text {
       bid D3 E3 wide 40    choose the size, the offer or both
       pass                 dig nothing this round
       survey               see what each trench would earn and open up
+      forecast             see which rounds are cold snaps
       map, ledger, help, quit
     """
 }
