@@ -2,8 +2,8 @@
 import ./firms { Firm, Order }
 import ./pipes { Pipe }
 
-// An offer to lay a pipe. The bidder is the pipe's owner.
-pub data Bid { pipe: Pipe, price: Int }
+// An offer to lay a pipe, which is always laid bare. The bidder is the pipe's owner.
+pub data Bid { pipe: Pipe, price: Int } where not pipe.is_lagged
 
 pub spec fn is_one_per_firm(bids: [Bid]) -> Bool {
   every j in 0..bids.size {

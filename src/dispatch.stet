@@ -6,20 +6,18 @@ import ./grid { Junction }
 import ./pipes { Pipe }
 import ./routes { Hop, Route, is_walk, walk_cost }
 import ./town { Town, yard }
+import ./weather { Weather }
 
 // The loads that a boiler makes each round.
 pub const boiler_steam = 12
-
-// What a house pays for a load.
-pub const fare = 14
 
 // The firm has steam left, and this walk could take it to a cold house at a profit.
 spec fn is_possible(town: Town, flow: Flow, firm: Firm, walk: [Hop], end: Junction) -> Bool {
   flow.sent_by(firm) < boiler_steam
     and flow.warm_at(end) < town.houses[end]
     and is_walk(walk, yard, end)
-    and (every hop in walk { is_open(flow.lines, hop) })
-    and walk_cost(walk, firm) < fare
+    and (every hop in walk { is_open(flow.lines, flow.weather, hop) })
+    and walk_cost(walk, firm) < flow.weather.fare
 }
 
 // No possible delivery costs less than this.
@@ -31,10 +29,10 @@ spec fn is_floor(town: Town, flow: Flow, firm: Firm, cost: Int) -> Bool {
   }
 }
 
-pub fn route_steam(town: Town, pipes: [Pipe], order: Order) -> Flow {
+pub fn route_steam(town: Town, pipes: [Pipe], order: Order, weather: Weather) -> Flow {
   claim terminates
   claim never panics
-  claim result.lines.map(line => line.pipe) == pipes
+  claim result.lines.map(line => line.pipe) == pipes and result.weather == weather
 
   // Each load makes a profit, and its firm had no cheaper way to warm a house when it was sent.
   claim before Flow.send(so_far, load) {
@@ -43,11 +41,11 @@ pub fn route_steam(town: Town, pipes: [Pipe], order: Order) -> Flow {
   }
 
   // No house is left cold that one more load could warm at a profit.
-  claim every firm: Firm { is_floor(town, result, firm, fare) }
+  claim every firm: Firm { is_floor(town, result, firm, weather.fare) }
 
   claim is_within_limits(town, result)
 
-  var flow = Flow.idle(pipes)
+  var flow = Flow.idle(pipes, weather)
   loop {
     decreases steam_left(flow)
     invariant flow.lines.map(line => line.pipe) == pipes and is_within_limits(town, flow)
@@ -57,7 +55,7 @@ pub fn route_steam(town: Town, pipes: [Pipe], order: Order) -> Flow {
     for done, firm in order {
       invariant flow.lines.map(line => line.pipe) == pipes and is_within_limits(town, flow)
       invariant steam_left(flow) <= left - Int(has_sent)
-      invariant has_sent or every idle in order[..done] { is_floor(town, flow, idle, fare) }
+      invariant has_sent or every idle in order[..done] { is_floor(town, flow, idle, weather.fare) }
 
       load = cheapest_load(town, flow, firm) else continue
       flow.send(load)
@@ -71,7 +69,7 @@ pub fn route_steam(town: Town, pipes: [Pipe], order: Order) -> Flow {
 // Steam comes only from the yard, and a boiler sends no more than it makes. It's never sold at a
 // loss, and no house buys it twice.
 spec fn is_within_limits(town: Town, flow: Flow) -> Bool {
-  (every load in flow.loads { load.start == yard and load.cost < fare })
+  (every load in flow.loads { load.start == yard and load.cost < flow.weather.fare })
     and (every firm: Firm { flow.sent_by(firm) <= boiler_steam })
     and (every junction: Junction { flow.warm_at(junction) <= town.houses[junction] })
 }
@@ -84,7 +82,7 @@ fn cheapest_load(town: Town, flow: Flow, firm: Firm) -> Route? {
     is_possible(town, flow, firm, load.hops, load.end) and load.firm == firm and load.start == yard
   }
 
-  claim is_floor(town, flow, firm, result?.cost else fare)
+  claim is_floor(town, flow, firm, result?.cost else flow.weather.fare)
 
   if flow.sent_by(firm) >= boiler_steam { return none }
   open = flow.open_hops()
@@ -93,12 +91,13 @@ fn cheapest_load(town: Town, flow: Flow, firm: Firm) -> Route? {
   for done, entry in found {
     invariant every passed in found[..done] {
       if passed is some(route) and flow.warm_at(route.end) < town.houses[route.end] {
-        (best?.cost else fare) <= route.cost
+        (best?.cost else flow.weather.fare) <= route.cost
       }
     }
 
     route = entry else continue
-    if route.cost < (best?.cost else fare) and flow.warm_at(route.end) < town.houses[route.end] {
+    if route.cost < (best?.cost else flow.weather.fare)
+        and flow.warm_at(route.end) < town.houses[route.end] {
       best = route
     }
   }

@@ -8,7 +8,7 @@ fn Flow.try_to_send(edit self, from: Str, to: Str) -> Bool {
 }
 
 test "a route takes as many loads as its narrowest pipe" {
-  var flow = Flow.idle([pipe("A1-B1", :you, :wide), pipe("B1-C1", :ember, :narrow)])
+  var flow = Flow.idle([pipe("A1-B1", :you, :wide), pipe("B1-C1", :ember, :narrow)], :mild)
   for _ in 0..5 { expect flow.try_to_send("A1", "C1") }
   expect not flow.try_to_send("A1", "C1")
   for _ in 0..7 { expect flow.try_to_send("A1", "B1") }
@@ -17,7 +17,7 @@ test "a route takes as many loads as its narrowest pipe" {
 }
 
 test "the first load decides which way a pipe runs" {
-  var flow = Flow.idle([pipe("A1-B1", :you)])
+  var flow = Flow.idle([pipe("A1-B1", :you)], :mild)
   expect flow.try_to_send("B1", "A1")
   expect not flow.try_to_send("A1", "B1")
   expect flow.lines[0].from == at("B1") and flow.lines[0].to == at("A1")

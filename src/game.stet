@@ -14,7 +14,7 @@ pub const round_count = 12
 pub const starting_coins = 60
 
 // What happened in one round.
-pub data Round { bids: List<Bid>, winners: List<Bid>, ledger: Ledger }
+pub data Round { weather: Weather, bids: List<Bid>, winners: List<Bid>, ledger: Ledger }
 
 pub type Game {
   pub readonly town: Town,
@@ -43,7 +43,7 @@ pub fn Game.new(take town: Town) -> Game {
   claim every firm: Firm { result.coins(firm) == starting_coins }
   claim result.pipes.is_empty() and result.history.is_empty()
 
-  Game { ground: Ground.at_start(), town, flow: Flow.idle([]) }
+  Game { ground: Ground.at_start(), town, flow: Flow.idle([], :mild) }
 }
 
 pub fn Game.coins(self, firm: Firm) -> Int { @purses[Int(firm)] }
@@ -122,26 +122,37 @@ pub fn Game.play_round(edit self, bids: [Bid]) {
   // won.
   claim @history.last() is some(round) and every firm: Firm {
     @coins(firm)
-      == (old self).coins(firm) + income(firm, @flow.loads) - spent_by(firm, round.winners)
+      == (old self).coins(firm)
+        + income(firm, @flow.loads, round.weather)
+        - spent_by(firm, round.winners)
   }
 
   // No toll is lost on its way, and none is received that wasn't paid.
   claim @history.last() is some(round)
     and @all_coins()
-      == (old self).all_coins() + trade(@flow.loads) - round.winners.sum(winner => winner.price)
+      == (old self).all_coins()
+        + trade(@flow.loads, round.weather)
+        - round.winners.sum(winner => winner.price)
 
   // The round's ledger tells the same story.
+  claim @history.last() is some(round) and every firm: Firm {
+    records(round.ledger.account(firm), firm, @flow.loads, round.weather)
+  }
+
+  // The forecast comes true. The prices and the thaw both go by the flow's weather.
   claim @history.last() is some(round)
-    and every firm: Firm { records(round.ledger.account(firm), firm, @flow.loads) }
+    and round.weather == @flow.weather
+    and (round.weather == :snap) == @town.forecast.snaps.has(@history.size)
 
   claim @town == old @town
-  claim @flow == dispatch.route_steam(@town, @pipes, (old self).order())
+  claim @flow == dispatch.route_steam(@town, @pipes, (old self).order(), (old self).weather())
   claim @ground == (old @ground).after(@flow)
 
   order = @order()
+  weather = @weather()
   winners = auction.winners(bids, order)
   pipes = @pipes + winners.map(winner => winner.pipe)
-  flow = dispatch.route_steam(@town, pipes, order)
+  flow = dispatch.route_steam(@town, pipes, order, weather)
   ledger = Ledger.of(flow)
 
   var purses = @purses
@@ -157,12 +168,12 @@ pub fn Game.play_round(edit self, bids: [Bid]) {
 
   // Without this step, the claim about coins is proved only by the prover's longer search.
   prove every firm: Firm {
-    purses[Int(firm)] == @coins(firm) + income(firm, flow.loads) - spent_by(firm, winners)
+    purses[Int(firm)] == @coins(firm) + income(firm, flow.loads, weather) - spent_by(firm, winners)
   } by {
     cases firm
   }
 
-  proof tolls_cancel_out(flow.loads)
+  proof tolls_cancel_out(flow.loads, weather)
   prove spent_by(:you, winners) + spent_by(:ember, winners) + spent_by(:flint, winners)
     == winners.sum(winner => winner.price)
 
@@ -170,5 +181,5 @@ pub fn Game.play_round(edit self, bids: [Bid]) {
   @ground = @ground.after(flow)
   @pipes = pipes
   @flow = flow
-  @history.push(Round { bids, winners, ledger })
+  @history.push(Round { weather, bids, winners, ledger })
 }

@@ -22,7 +22,7 @@ table Heat | melts: Int {
 
 // The boilers have been alight for two rounds when the game begins.
 pub fn Ground.at_start() -> Ground {
-  idle = Flow.idle([])
+  idle = Flow.idle([], :mild)
   frozen = Ground { patches: grid.streets.map(street => Patch { street, frost: deepest_frost }) }
   frozen.after(idle).after(idle)
 }

@@ -14,7 +14,8 @@ test "at the start, only the four streets from the yard are thawed" {
 }
 
 test "a working pipe thaws its surroundings, whoever owns it, and they freeze when it stops" {
-  working = route_steam(town_with([("C3", 1)]), [pipe("C3-D3", each(Firm.all))], firms.order_in(1))
+  working =
+    route_steam(town_with([("C3", 1)]), [pipe("C3-D3", each(Firm.all))], firms.order_in(1), :mild)
   var ground = Ground.at_start()
   expect frost_beyond_c3(ground) == [2, 4, 4]
 
@@ -24,13 +25,13 @@ test "a working pipe thaws its surroundings, whoever owns it, and they freeze wh
   }
 
   for expected in [[0, 1, 4], [0, 2, 4], [0, 3, 4], [0, 4, 4], [0, 4, 4]] {
-    ground = ground.after(Flow.idle([]))
+    ground = ground.after(Flow.idle([], :mild))
     expect frost_beyond_c3(ground) == expected
   }
 }
 
 test "a pipe with no customer thaws nothing" {
-  unused = route_steam(town_with([]), [pipe("C3-D3", :you)], firms.order_in(1))
+  unused = route_steam(town_with([]), [pipe("C3-D3", :you)], firms.order_in(1), :mild)
   ground = Ground.at_start()
-  expect ground.after(unused) == ground.after(Flow.idle([]))
+  expect ground.after(unused) == ground.after(Flow.idle([], :mild))
 }

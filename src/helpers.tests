@@ -16,6 +16,8 @@ pub fn pipe(name: Str, owner: Firm, gauge: Gauge = :narrow) -> Pipe {
   Pipe { street: street(name), gauge, owner }
 }
 
+pub fn lagged(name: Str, owner: Firm) -> Pipe { Pipe { ..pipe(name, owner), is_lagged: true } }
+
 // A town with only these houses. Its yard is at D3, as always.
 pub fn town_with(blocks: [(Str, Houses)]) -> Town {
   var made = Town { houses: [0; grid.junction_count] }
@@ -31,5 +33,5 @@ pub fn random_pipes(seed: Int, tenths: Int) -> List<Pipe> {
     laid.push(Pipe { street: place, gauge: Gauge.all[rng.below(2)], owner: Firm.all[rng.below(3)] })
   }
 
-  laid
+  laid.map(bare => Pipe { ..bare, is_lagged: rng.below(2) == 0 })
 }

@@ -33,6 +33,7 @@ test "the help gives the README's prices" with scenarios {
       "send their 12 loads of steam",
       "A house pays 14 for one load.",
       "costs 1 for pumping, and a borrowed one also earns its owner a toll of 3.",
+      "In a cold snap a house pays 20, but a bare pipe costs 3 for pumping.",
     ] {
       expect output.contains(sentence)
     }

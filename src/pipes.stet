@@ -1,5 +1,6 @@
 import ./firms { Firm }
 import ./grid { Street }
+import ./weather { Weather }
 
 // `capacity` is in loads of steam a round, and `price` is the least that a firm may bid.
 pub table Gauge | capacity: Int | price: Int {
@@ -7,4 +8,22 @@ pub table Gauge | capacity: Int | price: Int {
   wide          | 12            | 35
 }
 
-pub data Pipe { street: Street, gauge: Gauge, owner: Firm }
+pub data Pipe { street: Street, gauge: Gauge, owner: Firm, is_lagged: Bool = false }
+
+// What one load costs for a pipe that it goes through. The toll is only for a borrowed pipe.
+pub table Tariff | pumping: Int | toll: Int {
+  mild           | 1            | 3
+  bare_in_snap   | 3            | 3
+  lagged_in_snap | 1            | 4
+}
+
+pub fn Pipe.tariff(self, weather: Weather) -> Tariff {
+  // The claims about paths and coins are stated with this function.
+  claim result.pumping == if weather == :snap and not @is_lagged { 3 } else { 1 }
+  claim result.toll == if weather == :snap and @is_lagged { 4 } else { 3 }
+
+  match weather {
+    :mild => :mild
+    :snap => if @is_lagged { :lagged_in_snap } else { :bare_in_snap }
+  }
+}

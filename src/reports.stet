@@ -20,7 +20,7 @@ pub fn latest_round(game: Game) -> Text {
     account = round.ledger.account(firm)
     row_of(firm.title, [
       account.warm_houses,
-      account.sales(),
+      account.sales,
       account.pumping,
       account.tolls_paid,
       account.tolls_received,
@@ -30,7 +30,7 @@ pub fn latest_round(game: Game) -> Text {
   })
 
   Firm.all.map(firm => "{bid_outcome(round, firm)}\n").join("")
-    + "\n"
+    + "The round was {round.weather.description}.\n\n"
     + number_table([heading] + rows)
 }
 

@@ -17,6 +17,7 @@ test "a round's report has each bid and each account" {
     You bid 22 for C3-D3, and lost.
     Ember laid a narrow pipe in C3-D3 for 25.
     Flint passed.
+    The round was mild.
 
            Warm houses  Sales  Pumping  Tolls out  Tolls in  Earned  Coins
     You              1     14        1          3         0      10     70

@@ -4,9 +4,8 @@ import random
 import ./auction { Bid }
 import ./firms { Firm }
 import ./game { Game }
-import ./pipes { Gauge, Pipe }
-import ./routes
-import ./survey { Estimate, Lead, lowest_bid }
+import ./pipes { Gauge, Pipe, Tariff }
+import ./survey { Estimate, Lead, can_lay, lowest_bid }
 
 // Each of these is a percentage.
 // - hope: how much of the future business the firm expects to get.
@@ -55,9 +54,7 @@ fn may_be_contested(game: Game, pipe: Pipe) -> Bool {
 
 // The trenches that are nearly as good as the best, each with the gauge that suits it.
 fn shortlist(game: Game, firm: Firm, temper: Temper) -> List<Estimate> {
-  claim every choice in result {
-    choice.pipe.owner == firm and game.allows(lowest_bid(choice.pipe))
-  }
+  claim every choice in result { choice.pipe.owner == firm and can_lay(game, choice.pipe) }
 
   // A trench that would only break even isn't worth digging.
   claim every choice in result { worth(choice, temper, game.rounds_left()) > 0 }
@@ -76,7 +73,8 @@ fn shortlist(game: Game, firm: Firm, temper: Temper) -> List<Estimate> {
 
 // The coins that a trench should bring in over the remaining rounds, less its price.
 fn worth(estimate: Estimate, temper: Temper, rounds: Int) -> Int {
-  later_tolls = estimate.traffic * routes.toll * max(rounds - traffic_delay, 0)
+  // A bare pipe's toll is the same in any weather.
+  later_tolls = estimate.traffic * Tariff.mild.toll * max(rounds - traffic_delay, 0)
   own = estimate.gain * rounds
     + (lead_worth(estimate.lead, rounds) + later_tolls) * temper.hope / 100
   theirs =

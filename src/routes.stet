@@ -1,16 +1,13 @@
 // Finds the cheapest way for a firm to move one load of steam to each junction.
 import ./firms { Firm }
 import ./grid { Junction, junction_count }
-
-// What one load costs for each pipe that it goes through. The toll is only for a borrowed pipe.
-pub const pumping_cost = 1
-pub const toll = 3
+import ./pipes { Tariff }
 
 // A passage through one pipe. `line` is that pipe's place in the town's list.
-pub data Hop { line: Size, owner: Firm, from: Junction, to: Junction }
+pub data Hop { line: Size, owner: Firm, tariff: Tariff, from: Junction, to: Junction }
 
 pub fn Hop.cost(self, firm: Firm) -> Int {
-  if @owner == firm { pumping_cost } else { pumping_cost + toll }
+  if @owner == firm { @tariff.pumping } else { @tariff.pumping + @tariff.toll }
 }
 
 // Each hop begins where the one before it ended.
@@ -21,8 +18,14 @@ pub spec fn is_walk(hops: [Hop], start: Junction, end: Junction) -> Bool {
     and every i in 1..hops.size { hops[i - 1].to == hops[i].from }
 }
 
+pub spec fn walk_pumping(hops: [Hop]) -> Int { hops.sum(hop => hop.tariff.pumping) }
+
+pub spec fn walk_tolls(hops: [Hop], firm: Firm) -> Int {
+  hops.sum(hop => if hop.owner != firm { hop.tariff.toll } else { 0 })
+}
+
 pub spec fn walk_cost(hops: [Hop], firm: Firm) -> Int {
-  hops.size * pumping_cost + hops.count(hop => hop.owner != firm) * toll
+  walk_pumping(hops) + walk_tolls(hops, firm)
 }
 
 pub type Route {

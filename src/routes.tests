@@ -1,4 +1,6 @@
-fn hop(from: Junction, to: Junction, owner: Firm) -> Hop { Hop { line: 0, owner, from, to } }
+fn hop(from: Junction, to: Junction, owner: Firm) -> Hop {
+  Hop { line: 0, owner, tariff: :mild, from, to }
+}
 
 fn stops(route: Route?) -> List<Junction> {
   (route else panic("there should be a route")).hops.map(each_hop => each_hop.to)

@@ -2,15 +2,15 @@
 import random
 import ./auction { Bid }
 import ./commands
-import ./dispatch { boiler_steam, fare }
+import ./dispatch { boiler_steam }
 import ./firms { Firm }
 import ./game { Game, Refusal, round_count }
 import ./map
-import ./pipes { Gauge }
+import ./pipes { Gauge, Tariff }
 import ./reports
 import ./rivals
-import ./routes { pumping_cost, toll }
 import ./town { Town }
+import ./weather { Weather }
 
 pub type Session { game: Game, rng: random.Rng, has_quit: Bool = false }
 
@@ -119,6 +119,7 @@ fn explain(refusal: Refusal, bid: Bid, game: Game) -> Text {
 
 fn help() -> Text {
   (narrow, wide) = (Gauge.narrow, Gauge.wide)
+  (mild, bare) = (Tariff.mild, Tariff.bare_in_snap)
   """
     You, Ember and Flint have {round_count} rounds to heat the town. The richest firm wins.
 
@@ -127,8 +128,9 @@ fn help() -> Text {
     A narrow pipe costs {narrow.price} and carries {narrow.capacity} loads. A wide one costs {wide.price} and carries {wide.capacity}.
 
     Then the firms take turns to send their {boiler_steam} loads of steam from the yard, by
-    their cheapest paths. A house pays {fare} for one load. Each pipe on the way
-    costs {pumping_cost} for pumping, and a borrowed one also earns its owner a toll of {toll}.
+    their cheapest paths. A house pays {Weather.mild.fare} for one load. Each pipe on the way
+    costs {mild.pumping} for pumping, and a borrowed one also earns its owner a toll of {mild.toll}.
+    In a cold snap a house pays {Weather.snap.fare}, but a bare pipe costs {bare.pumping} for pumping.
 
     A pipe that carries steam thaws the streets around it, for your rivals too.
 

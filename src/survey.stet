@@ -1,7 +1,7 @@
 // Estimates what a trench would earn and open up, by trying it on a copy of the town. It supposes
 // that nobody else digs, and sees nothing that isn't on the map.
 import ./auction { Bid }
-import ./dispatch { boiler_steam, fare, route_steam }
+import ./dispatch { boiler_steam, route_steam }
 import ./firms { Firm, firm_count }
 import ./flow { Flow, Line }
 import ./game { Game }
@@ -29,15 +29,17 @@ pub data Estimate {
 // How the town would fare with some set of pipes. `diggable` is what could be dug in a later round.
 data Outlook { flow: Flow, ledger: Ledger, diggable: List<Street> }
 
+pub spec fn can_lay(game: Game, pipe: Pipe) -> Bool {
+  not pipe.is_lagged and game.allows(lowest_bid(pipe))
+}
+
 // Estimates every pipe that the firm could lay now.
 pub fn survey(game: Game, firm: Firm) -> List<Estimate> {
-  claim every estimate in result {
-    estimate.pipe.owner == firm and game.allows(lowest_bid(estimate.pipe))
-  }
+  claim every estimate in result { estimate.pipe.owner == firm and can_lay(game, estimate.pipe) }
 
   // A rival picks from these, so it would never bid on a trench that was left out.
   claim every pipe: Pipe {
-    if pipe.owner == firm and game.allows(lowest_bid(pipe)) {
+    if pipe.owner == firm and can_lay(game, pipe) {
       any estimate in result { estimate.pipe == pipe }
     }
   }
@@ -47,16 +49,18 @@ pub fn survey(game: Game, firm: Firm) -> List<Estimate> {
 }
 
 fn legal_pipes(game: Game, firm: Firm) -> List<Pipe> {
-  claim every pipe in result { pipe.owner == firm and game.allows(lowest_bid(pipe)) }
+  claim every pipe in result { pipe.owner == firm and can_lay(game, pipe) }
   claim every pipe: Pipe {
-    if pipe.owner == firm and game.allows(lowest_bid(pipe)) { result.has(pipe) }
+    if pipe.owner == firm and can_lay(game, pipe) { result.has(pipe) }
   }
 
   possible_pipes(firm).filter(pipe => game.refusal(lowest_bid(pipe)) is none)
 }
 
 fn possible_pipes(firm: Firm) -> List<Pipe> {
-  claim every pipe: Pipe { result.has(pipe) == (pipe.owner == firm) }
+  claim every pipe: Pipe {
+    result.has(pipe) == (pipe.owner == firm and not pipe.is_lagged)
+  }
 
   var found = List<Pipe>()
   for street in grid.streets {
@@ -67,6 +71,7 @@ fn possible_pipes(firm: Firm) -> List<Pipe> {
 }
 
 pub fn lowest_bid(pipe: Pipe) -> Bid {
+  require not pipe.is_lagged
   claim result.pipe == pipe and result.price == pipe.gauge.price
 
   Bid { pipe, price: pipe.gauge.price }
@@ -96,7 +101,7 @@ fn estimate(game: Game, now: Outlook, pipe: Pipe) -> Estimate {
 fn horizon(game: Game) -> Int { min(deepest_frost, game.rounds_left() - 1) }
 
 fn outlook(game: Game, pipes: [Pipe]) -> Outlook {
-  flow = route_steam(game.town, pipes, game.order())
+  flow = route_steam(game.town, pipes, game.order(), game.weather())
   rounds = horizon(game)
   var ground = game.ground
   for _ in 0..rounds { ground = ground.after(flow) }
@@ -148,14 +153,15 @@ fn leads(game: Game, view: Outlook, firm: Firm) -> List<Lead> {
   steam = boiler_steam - view.flow.sent_by(firm)
   var found = List<Lead>()
   for street in view.diggable {
+    tariff = Pipe { street, gauge: :narrow, owner: firm }.tariff(view.flow.weather)
     for (from, junction) in [(street.first, street.second), (street.second, street.first)] {
       route = reach[from] else continue
       houses = loads_that_fit(view.flow, route, min(cold_at(game, view.flow, junction), steam))
-      margin = fare - route.cost - routes.pumping_cost
+      margin = view.flow.weather.fare - route.cost - tariff.pumping
       if houses <= 0 or margin <= 0 { continue }
 
       // The firms take turns, so it should sell a third of these loads, and toll the rest.
-      share = houses * (margin + (firm_count - 1) * routes.toll) / firm_count
+      share = houses * (margin + (firm_count - 1) * tariff.toll) / firm_count
       found.push(Lead { junction, houses, gain: share })
     }
   }

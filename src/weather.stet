@@ -1,9 +1,10 @@
 // Which rounds are cold snaps. Everybody knows this from the start.
 import random
 
-pub table Weather | description: Str {
-  mild            | "mild"
-  snap            | "a cold snap"
+// `fare` is what a house pays for a load.
+pub table Weather | fare: Int | description: Str {
+  mild            | 14        | "mild"
+  snap            | 20        | "a cold snap"
 }
 
 // `snaps` has the numbers of the rounds that are cold snaps. All others are mild.

@@ -67,6 +67,11 @@ def check_frost(before, after):
         assert frost == min(max(before.frost[street] + {0: -2, 1: -1}.get(gap, 1), 0), 4)
 
 
+def read_forecast(opening):
+    listed = re.search(r"cold snaps in rounds ([34]), ([67]), (9|10), (11), (12)\.", opening)
+    return list(map(int, listed.groups()))
+
+
 def read_bids(report):
     """Each firm's bid, if it made one. A lost bid's gauge isn't printed."""
     bids = {}
@@ -94,17 +99,18 @@ def check_auction(bids, order, before, after, coins):
     assert pipes == {name(street): pipe[:2] for street, pipe in after.pipes.items()}
 
 
-def check_firm(firm, report, after, coins, spent):
+def check_firm(firm, report, after, coins, spent, is_snap):
     """Returns the firm's warm houses, its earnings, and the tolls that it received."""
     row = re.search(rf"^{firm}((?: +\d+){{7}})$", report, re.M)[1]
     warm, sales, pumping, tolls_out, tolls_in, earned, coins_now = map(int, row.split())
     assert warm == sum(sellers.count(firm[0]) for sellers in after.sellers.values()) <= 12
-    assert sales == 14 * warm and earned == sales - pumping - tolls_out + tolls_in
+    assert sales == (20 if is_snap else 14) * warm
+    assert earned == sales - pumping - tolls_out + tolls_in
     assert coins_now == coins - spent + earned
 
     # Every load in the firm's pipes, apart from its own, has paid it a toll.
     carried = sum(pipe[2] for pipe in after.pipes.values() if pipe[0] == firm[0])
-    assert tolls_in == 3 * (carried - (pumping - tolls_out // 3))
+    assert tolls_in == 3 * (carried - (pumping // (3 if is_snap else 1) - tolls_out // 3))
     return warm, earned, tolls_in
 
 
@@ -137,10 +143,13 @@ def play(town):
 
     report = read_reply()
     screen, coins, ledger, counts = Screen(report), dict.fromkeys(FIRMS, 60), [], Counter()
+    snaps = read_forecast(report)
     for played in range(12):
+        is_snap = played + 1 in snaps
+        weather = "a cold snap" if is_snap else "mild"
         order = FIRMS[played % 3:] + FIRMS[:played % 3]
         prompt = f"Round {played + 1} of 12 (order: {', '.join(order)}). You have {coins['You']:,} "
-        assert prompt in report
+        assert prompt in report and report.endswith(f"It's {weather}. Bid or pass?\n")
 
         thawed = [street for street, frost in screen.frost.items() if frost == 0]
         gauge = dice.choice(list(PRICE))
@@ -152,6 +161,7 @@ def play(town):
         report = read_reply()
         before, screen = screen, Screen(report)
         try:
+            assert f"The round was {weather}." in report
             check_steam(screen)
             check_frost(before, screen)
             bids = read_bids(report)
@@ -163,7 +173,7 @@ def play(town):
             ledger.append([])
             for firm in FIRMS:
                 spent = bids[firm].price if firm in bids and bids[firm].has_won else 0
-                warm, earned, received = check_firm(firm, report, screen, coins[firm], spent)
+                warm, earned, received = check_firm(firm, report, screen, coins[firm], spent, is_snap)
                 ledger[-1] += [warm, earned, spent]
                 coins[firm] += earned - spent
                 counts["tolls"] += received
