@@ -58,6 +58,11 @@ pub fn Game.is_over(self) -> Bool { @rounds_left() <= 0 }
 // The weather of the round that's played next.
 pub fn Game.weather(self) -> Weather { @town.forecast.weather_in(@round()) }
 
+// The weather of each round that's left, beginning with the next to be played.
+pub fn Game.weather_ahead(self) -> List<Weather> {
+  List.filled_by(@rounds_left(), later => @town.forecast.weather_in(@round() + later))
+}
+
 pub fn Game.order(self) -> Order {
   // The player is first in round 1, and each round the firm that was first goes to the back.
   claim every turn, firm in result { Int(firm) == (@history.size + turn) % firm_count }

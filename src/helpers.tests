@@ -4,6 +4,7 @@ import ./firms { Firm }
 import ./grid { Junction, Street }
 import ./pipes { Gauge, Pipe }
 import ./town { Houses, Town }
+import ./weather { Forecast }
 
 pub fn at(name: Str) -> Junction { grid.parse_junction(name) else panic("no such junction") }
 
@@ -23,6 +24,10 @@ pub fn town_with(blocks: [(Str, Houses)]) -> Town {
   var made = Town { houses: [0; grid.junction_count] }
   for (name, houses) in blocks { made.houses[at(name)] = houses }
   made
+}
+
+pub fn with_snaps(town: Town, snaps: [Int]) -> Town {
+  Town { ..town, forecast: Forecast { snaps } }
 }
 
 // Pipes of every kind, in some `tenths` of the streets.

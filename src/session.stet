@@ -133,6 +133,7 @@ fn help() -> Text {
     In a cold snap a house pays {Weather.snap.fare}, but a bare pipe costs {bare.pumping} for pumping.
 
     A pipe that carries steam thaws the streets around it, for your rivals too.
+    In a snap the heat is weaker, and reaches only the streets that meet it.
 
       bid D3 E3            bid the price of a narrow pipe for that street
       bid D3 E3 wide 40    choose the size, the offer or both

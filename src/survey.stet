@@ -11,6 +11,7 @@ import ./ledger { Ledger }
 import ./pipes { Gauge, Pipe }
 import ./routes { Route }
 import ./town { yard }
+import ./weather { Weather }
 
 // Cold houses that one more trench would reach, and roughly what that would earn each round.
 pub data Lead { junction: Junction, houses: Int, gain: Int }
@@ -26,8 +27,11 @@ pub data Estimate {
   others_lead: Lead?,  // The best that it opens up for a competitor.
 }
 
-// How the town would fare with some set of pipes. `diggable` is what could be dug in a later round.
-data Outlook { flow: Flow, ledger: Ledger, diggable: List<Street> }
+// How the town would fare with some set of pipes, with this round's order. `flows` has the steam in
+// each kind of weather, and `diggable` is what could be dug in a later round.
+data Outlook { flows: List<Flow>, diggable: List<Street> }
+
+fn Outlook.flow_in(self, weather: Weather) -> read Flow { @flows[Int(weather)] }
 
 pub spec fn can_lay(game: Game, pipe: Pipe) -> Bool {
   not pipe.is_lagged and game.allows(lowest_bid(pipe))
@@ -82,13 +86,14 @@ fn estimate(game: Game, now: Outlook, pipe: Pipe) -> Estimate {
 
   then = outlook(game, game.pipes + [pipe])
   firm = pipe.owner
+  weather = game.weather()
   others = Firm.all.filter(other => other != firm)
   Estimate {
     pipe,
-    gain: gain(now, then, firm),
-    others_gain: others.sum(other => gain(now, then, other)),
+    gain: gain(now, then, firm, weather),
+    others_gain: others.sum(other => gain(now, then, other, weather)),
     thaws: then.diggable.count(street => not now.diggable.has(street)),
-    traffic: traffic(game, then, then.flow.lines[game.pipes.size]),
+    traffic: traffic(game, then, then.flow_in(weather).lines[game.pipes.size]),
     lead: new_lead(game, now, then, firm),
     others_lead: others
       .filter_map(other => new_lead(game, now, then, other))
@@ -101,24 +106,30 @@ fn estimate(game: Game, now: Outlook, pipe: Pipe) -> Estimate {
 fn horizon(game: Game) -> Int { min(deepest_frost, game.rounds_left() - 1) }
 
 fn outlook(game: Game, pipes: [Pipe]) -> Outlook {
-  flow = route_steam(game.town, pipes, game.order(), game.weather())
-  rounds = horizon(game)
-  var ground = game.ground
-  for _ in 0..rounds { ground = ground.after(flow) }
-  diggable = grid.streets.filter(street => {
-    rounds > 0 and ground.is_thawed(street) and not pipes.any(pipe => pipe.street == street)
-  })
+  flows = Weather.all.map(weather => route_steam(game.town, pipes, game.order(), weather))
+  empty = grid.streets.filter(street => not pipes.any(pipe => pipe.street == street))
+  var ground = game.ground, diggable = List<Street>()
 
-  Outlook { ledger: Ledger.of(flow), flow, diggable }
+  // A snap may freeze a street again, so each round is looked at.
+  for weather in game.weather_ahead()[..horizon(game)] {
+    ground = ground.after(flows[Int(weather)])
+    for street in empty {
+      if ground.is_thawed(street) { diggable.push_unique(street) }
+    }
+  }
+
+  Outlook { flows, diggable: empty.filter(street => diggable.has(street)) }
 }
 
-fn gain(now: Outlook, then: Outlook, firm: Firm) -> Int {
-  then.ledger.account(firm).earnings() - now.ledger.account(firm).earnings()
+fn gain(now: Outlook, then: Outlook, firm: Firm, weather: Weather) -> Int {
+  earnings(then.flow_in(weather), firm) - earnings(now.flow_in(weather), firm)
 }
+
+fn earnings(flow: Flow, firm: Firm) -> Int { Ledger.of(flow).account(firm).earnings() }
 
 // Supposes that half of the cold houses that lie straight on will use a pipe, if steam gets to it.
 fn traffic(game: Game, view: Outlook, line: Line) -> Int {
-  flow = view.flow
+  flow = view.flow_in(game.weather())
   leads_out = distance(yard, line.from) < distance(yard, line.to)
   (inner, outer) = if leads_out { (line.from, line.to) } else { (line.to, line.from) }
   if inner != yard and not flow.lines.any(feed => feed.steam > 0 and feed.to == inner) { return 0 }
@@ -149,15 +160,16 @@ fn new_lead(game: Game, now: Outlook, then: Outlook, firm: Firm) -> Lead? {
 }
 
 fn leads(game: Game, view: Outlook, firm: Firm) -> List<Lead> {
-  reach = routes.cheapest_routes(firm, yard, view.flow.open_hops())
-  steam = boiler_steam - view.flow.sent_by(firm)
+  flow = view.flow_in(game.weather())
+  reach = routes.cheapest_routes(firm, yard, flow.open_hops())
+  steam = boiler_steam - flow.sent_by(firm)
   var found = List<Lead>()
   for street in view.diggable {
-    tariff = Pipe { street, gauge: :narrow, owner: firm }.tariff(view.flow.weather)
+    tariff = Pipe { street, gauge: :narrow, owner: firm }.tariff(flow.weather)
     for (from, junction) in [(street.first, street.second), (street.second, street.first)] {
       route = reach[from] else continue
-      houses = loads_that_fit(view.flow, route, min(cold_at(game, view.flow, junction), steam))
-      margin = view.flow.weather.fare - route.cost - tariff.pumping
+      houses = loads_that_fit(flow, route, min(cold_at(game, flow, junction), steam))
+      margin = flow.weather.fare - route.cost - tariff.pumping
       if houses <= 0 or margin <= 0 { continue }
 
       // The firms take turns, so it should sell a third of these loads, and toll the rest.

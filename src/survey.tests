@@ -1,5 +1,5 @@
 import random
-import ./helpers { at, pipe, town_with }
+import ./helpers { at, pipe, town_with, with_snaps }
 import ./town { Town }
 
 fn estimate_of(game: Game, planned: Pipe) -> Estimate {
@@ -32,6 +32,21 @@ test "what a pipe opens up, it opens for competitors too" {
 test "a survey counts the streets that only this pipe's heat would thaw" {
   // These are the three more at B3, and two more each at C2 and C4.
   expect estimate_of(Game.new(town_with([("C3", 1)])), pipe("C3-D3", :you)).thaws == 7
+}
+
+test "the look ahead follows the forecast" {
+  // In snaps, the three streets at C3 thaw only with the pipe's heat, and those beyond never do.
+  game = Game.new(with_snaps(town_with([("C3", 1)]), [1, 2, 3, 4]))
+  expect estimate_of(game, pipe("C3-D3", :you)).thaws == 3
+}
+
+test "the look ahead counts a street that thaws, and then freezes again in a snap" {
+  // The yard thaws B3-C3 by round 3, and it's frozen again from round 4.
+  game = Game.new(with_snaps(town_with([("B3", 2)]), [3, 4]))
+  expect estimate_of(game, pipe("C3-D3", :you)).lead?.junction == at("B3")
+
+  too_cold = Game.new(with_snaps(town_with([("B3", 2)]), [2, 4]))
+  expect estimate_of(too_cold, pipe("C3-D3", :you)).lead is none
 }
 
 test "a wide pipe has room for more of the traffic beyond it" {
@@ -117,16 +132,18 @@ fn rivals_coins_after(take game: Game, bids: [Bid]) -> Int {
 // What really follows these bids, if nobody digs again.
 data Future {
   diggable: Set<Street>,  // The streets that can be dug in any of the next four rounds.
-  customers: Int,         // The houses that are left cold, at the ends of those streets.
-  is_steady: Bool,        // The same pipes kept working, as a survey supposes.
+  customers: Int,  // The houses that are left cold, at the ends of those streets.
+  is_steady: Bool,  // The changing order didn't change which pipes work, as a survey supposes.
 }
 
 fn future(take game: Game, bids: [Bid]) -> Future {
+  order = game.order()
   game.play_round(bids)
   cold = grid.junctions.map(site => game.town.houses[site] - game.flow.warm_at(site))
-  var diggable = Set<Street>(), working = Set<List<Bool>>()
+  var diggable = Set<Street>(), is_steady = true
   for _ in 0..min(4, game.rounds_left()) {
-    working.add(game.flow.lines.map(line => line.steam > 0))
+    supposed = route_steam(game.town, game.pipes, order, game.flow.weather)
+    if working(game.flow) != working(supposed) { is_steady = false }
     for street in grid.streets {
       if game.ground.is_thawed(street) and game.pipe_in(street) is none { diggable.add(street) }
     }
@@ -137,8 +154,10 @@ fn future(take game: Game, bids: [Bid]) -> Future {
   customers = grid.junctions
     .filter(site => diggable.any(street => street.distance_to(site) == 0))
     .sum(site => cold[site])
-  Future { diggable, customers, is_steady: working.size <= 1 }
+  Future { diggable, customers, is_steady }
 }
+
+fn working(flow: Flow) -> List<Bool> { flow.lines.map(line => line.steam > 0) }
 
 test "what a survey says that a trench opens up is what playing on opens up" {
   set_time_limit(120s)

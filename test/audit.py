@@ -60,11 +60,12 @@ def check_steam(screen):
     assert screen.tally == f"Warm houses: {sum(map(len, screen.sellers.values()))} of 42."
 
 
-def check_frost(before, after):
+def check_frost(before, after, is_snap):
+    melts = {0: 1} if is_snap else {0: 2, 1: 1}
     hot = [YARD] + [end for street, pipe in after.pipes.items() if pipe[2] for end in street]
     for street, frost in after.frost.items():
         gap = min(abs(x - hx) + abs(y - hy) for x, y in street for hx, hy in hot)
-        assert frost == min(max(before.frost[street] + {0: -2, 1: -1}.get(gap, 1), 0), 4)
+        assert frost == min(max(before.frost[street] - melts.get(gap, -1), 0), 4)
 
 
 def read_forecast(opening):
@@ -163,7 +164,7 @@ def play(town):
         try:
             assert f"The round was {weather}." in report
             check_steam(screen)
-            check_frost(before, screen)
+            check_frost(before, screen, is_snap)
             bids = read_bids(report)
             typed = [Bid(street, price, gauge, True), Bid(street, price, None, False)]
             assert bids.get("You") in (typed if street else [None])
