@@ -6,14 +6,15 @@ import ./firms { Firm, firm_count }
 import ./flow { Flow, Line }
 import ./game { Game }
 import ./grid { Junction, Street, distance }
-import ./ground { deepest_frost }
+import ./ground { Ground, deepest_frost }
 import ./ledger { Ledger }
 import ./pipes { Gauge, Pipe }
 import ./routes { Route }
 import ./town { yard }
 import ./weather { Weather }
 
-// Cold houses that one more trench would reach, and roughly what that would earn each round.
+// Cold houses that one more trench would reach, and roughly what that would earn in an average one
+// of the later rounds.
 pub data Lead { junction: Junction, houses: Int, gain: Int }
 
 // Gains are in coins a round, compared with leaving the street alone.
@@ -29,7 +30,14 @@ pub data Estimate {
 
 // How the town would fare with some set of pipes, with this round's order. `flows` has the steam in
 // each kind of weather, and `diggable` is what could be dug in a later round.
-data Outlook { flows: List<Flow>, diggable: List<Street> }
+data Outlook { flows: List<Flow>, diggable: List<Opening> }
+
+// An empty street, and how many of the later rounds would pass before it could be dug.
+data Opening { street: Street, wait: Size }
+
+fn Outlook.opens(self, street: Street) -> Bool {
+  @diggable.any(opening => opening.street == street)
+}
 
 fn Outlook.flow_in(self, weather: Weather) -> read Flow { @flows[Int(weather)] }
 
@@ -92,7 +100,7 @@ fn estimate(game: Game, now: Outlook, pipe: Pipe) -> Estimate {
     pipe,
     gain: gain(now, then, firm, weather),
     others_gain: others.sum(other => gain(now, then, other, weather)),
-    thaws: then.diggable.count(street => not now.diggable.has(street)),
+    thaws: then.diggable.count(opening => not now.opens(opening.street)),
     traffic: traffic(game, then, then.flow_in(weather).lines[game.pipes.size]),
     lead: new_lead(game, now, then, firm),
     others_lead: others
@@ -107,18 +115,19 @@ fn horizon(game: Game) -> Int { min(deepest_frost, game.rounds_left() - 1) }
 
 fn outlook(game: Game, pipes: [Pipe]) -> Outlook {
   flows = Weather.all.map(weather => route_steam(game.town, pipes, game.order(), weather))
-  empty = grid.streets.filter(street => not pipes.any(pipe => pipe.street == street))
-  var ground = game.ground, diggable = List<Street>()
-
-  // A snap may freeze a street again, so each round is looked at.
+  var ground = game.ground, grounds = List<Ground>()
   for weather in game.weather_ahead()[..horizon(game)] {
     ground = ground.after(flows[Int(weather)])
-    for street in empty {
-      if ground.is_thawed(street) { diggable.push_unique(street) }
-    }
+    grounds.push(ground)
   }
 
-  Outlook { flows, diggable: empty.filter(street => diggable.has(street)) }
+  // A snap may freeze a street again, so each of those rounds is looked at.
+  diggable = grid.streets.filter_map(street => {
+    if pipes.any(pipe => pipe.street == street) { return none }
+    Opening { street, wait: try grounds.find_where(later => later.is_thawed(street)) }
+  })
+
+  Outlook { flows, diggable }
 }
 
 fn gain(now: Outlook, then: Outlook, firm: Firm, weather: Weather) -> Int {
@@ -144,7 +153,8 @@ fn traffic(game: Game, view: Outlook, line: Line) -> Int {
 
 // While the winter outlasts the horizon, the pipes might still get anywhere.
 fn may_thaw_in_time(game: Game, view: Outlook, junction: Junction) -> Bool {
-  horizon(game) == deepest_frost or view.diggable.any(street => street.distance_to(junction) == 0)
+  horizon(game) == deepest_frost
+    or view.diggable.any(opening => opening.street.distance_to(junction) == 0)
 }
 
 fn cold_at(game: Game, flow: Flow, junction: Junction) -> Int {
@@ -159,26 +169,41 @@ fn new_lead(game: Game, now: Outlook, then: Outlook, firm: Firm) -> Lead? {
     .max_by(lead => lead.gain)
 }
 
+// A lead earns only in the kinds of weather that are still to come once its street has thawed.
 fn leads(game: Game, view: Outlook, firm: Firm) -> List<Lead> {
-  flow = view.flow_in(game.weather())
-  reach = routes.cheapest_routes(firm, yard, flow.open_hops())
-  steam = boiler_steam - flow.sent_by(firm)
+  later = game.weather_ahead()[1..]
+  reaches = view.flows.map(flow => routes.cheapest_routes(firm, yard, flow.open_hops()))
   var found = List<Lead>()
-  for street in view.diggable {
-    tariff = Pipe { street, gauge: :narrow, owner: firm }.tariff(flow.weather)
+  for Opening { street, wait } in view.diggable {
     for (from, junction) in [(street.first, street.second), (street.second, street.first)] {
-      route = reach[from] else continue
-      houses = loads_that_fit(flow, route, min(cold_at(game, flow, junction), steam))
-      margin = flow.weather.fare - route.cost - tariff.pumping
-      if houses <= 0 or margin <= 0 { continue }
+      var houses = 0, total = 0
+      for at, flow in view.flows {
+        if not later[wait..].has(flow.weather) { continue }
+        route = reaches[at][from] else continue
+        lead = lead_beyond(game, flow, route, street, junction) else continue
+        houses = max(houses, lead.houses)
+        total += lead.gain * later.count(weather => weather == flow.weather)
+      }
 
-      // The firms take turns, so it should sell a third of these loads, and toll the rest.
-      share = houses * (margin + (firm_count - 1) * tariff.toll) / firm_count
-      found.push(Lead { junction, houses, gain: share })
+      if houses > 0 {
+        found.push(Lead { junction, houses, gain: total / later.size })
+      }
     }
   }
 
   found
+}
+
+// What a bare pipe from the route's end to the junction would earn, in this flow's weather.
+fn lead_beyond(game: Game, flow: Flow, route: Route, street: Street, junction: Junction) -> Lead? {
+  steam = boiler_steam - flow.sent_by(route.firm)
+  houses = loads_that_fit(flow, route, min(cold_at(game, flow, junction), steam))
+  tariff = Pipe { street, gauge: :narrow, owner: route.firm }.tariff(flow.weather)
+  margin = flow.weather.fare - route.cost - tariff.pumping
+  if houses <= 0 or margin <= 0 { return none }
+
+  // The firms take turns, so it should sell a third of these loads, and toll the rest.
+  Lead { junction, houses, gain: houses * (margin + (firm_count - 1) * tariff.toll) / firm_count }
 }
 
 fn loads_that_fit(flow: Flow, route: Route, wanted: Int) -> Int {

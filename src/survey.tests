@@ -94,6 +94,28 @@ test "houses are no lead for a firm whose tolls would eat the whole fare" {
   expect leads(game, view, :you).is_empty()
 }
 
+test "houses are a lead only if they'd pay in some weather that's still to come" {
+  // Through three of Flint's pipes and one of your own, a load costs 13 if it's mild. In a snap it
+  // costs 21, which is more than a house pays.
+  laid = ["C3-D3", "B3-C3", "A3-B3"].map(name => pipe(name, :flint))
+  town = town_with([("A3", 1), ("A2", 2)])
+  has_lead = each(true, false)
+  game =
+    Game.new(with_snaps(town, if has_lead { [1] } else { List.filled_by(11, later => later + 2) }))
+  expect leads(game, outlook(game, laid), :you).any(lead => lead.junction == at("A2")) == has_lead
+}
+
+test "a lead's gain is the average over the weather to come" {
+  // The houses at B3 would bring in 18 in a mild round, and 20 in a snap.
+  game = Game.new(with_snaps(town_with([("C3", 1), ("B3", 3)]), [7, 8, 9, 10, 11, 12]))
+  expect estimate_of(game, pipe("C3-D3", :you)).lead?.gain == (5 * 18 + 6 * 20) / 11
+}
+
+test "You and Rivals go by this round's prices" {
+  found = estimate_of(Game.new(with_snaps(town_with([("C3", 3)]), [1])), pipe("C3-D3", :you))
+  expect found.gain == 17 + 2 * 3 and found.others_gain == 2 * 14
+}
+
 test "the estimate is what the firm then earns, if nobody else digs" {
   var game = Game.new(Town.generate(each(1..4)))
   for _ in 0..6 {
