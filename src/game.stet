@@ -6,7 +6,7 @@ import ./grid { Street }
 import ./ground { Frost, Ground }
 import ./ledger { Ledger, income, records, tolls_cancel_out, trade }
 import ./dispatch
-import ./pipes { Pipe }
+import ./pipes { Lag, Pipe, after_lagging, lagging_price }
 import ./town { Town }
 import ./weather { Weather }
 
@@ -14,7 +14,13 @@ pub const round_count = 12
 pub const starting_coins = 60
 
 // What happened in one round.
-pub data Round { weather: Weather, bids: List<Bid>, winners: List<Bid>, ledger: Ledger }
+pub data Round {
+  weather: Weather,
+  bids: List<Bid>,
+  winners: List<Bid>,
+  lags: List<Lag>,
+  ledger: Ledger,
+}
 
 pub type Game {
   pub readonly town: Town,
@@ -38,6 +44,7 @@ spec fn are_apart(pipes: [Pipe]) -> Bool {
 }
 
 pub type Refusal = taken(Firm) | frozen(Frost) | below_price | unaffordable
+pub type LagRefusal = no_pipe | owned_by(Firm) | already_lagged | unaffordable
 
 pub fn Game.new(take town: Town) -> Game {
   claim every firm: Firm { result.coins(firm) == starting_coins }
@@ -101,35 +108,79 @@ pub fn Game.refusal(self, bid: Bid) -> Refusal? {
   none
 }
 
+// The street has a bare pipe that's the firm's own, and the firm has 10 coins.
+pub spec fn Game.allows_lag(self, lag: Lag) -> Bool {
+  @coins(lag.firm) >= 10 and any pipe in @pipes {
+    pipe.street == lag.street and pipe.owner == lag.firm and not pipe.is_lagged
+  }
+}
+
+pub fn Game.lag_refusal(self, lag: Lag) -> LagRefusal? {
+  claim (result is none) == @allows_lag(lag)
+
+  pipe = @pipe_in(lag.street) else return :no_pipe
+  if pipe.owner != lag.firm { return :owned_by(pipe.owner) }
+  if pipe.is_lagged { return :already_lagged }
+  if @coins(lag.firm) < lagging_price { return :unaffordable }
+  none
+}
+
+// A firm that lags a pipe neither bids nor lags another.
+spec fn is_sole_move(lags: [Lag], bids: [Bid]) -> Bool {
+  every j, lag in lags {
+    (every i in 0..j { lags[i].firm != lag.firm })
+      and every bid in bids { bid.pipe.owner != lag.firm }
+  }
+}
+
+spec fn spent_on_lagging(firm: Firm, lags: [Lag]) -> Int {
+  lags.sum(lag => if lag.firm == firm { 10 } else { 0 })
+}
+
 spec fn spent_by(firm: Firm, winners: [Bid]) -> Int {
   winners.sum(bid => if bid.pipe.owner == firm { bid.price } else { 0 })
 }
 
 spec fn Game.all_coins(self) -> Int { @coins(:you) + @coins(:ember) + @coins(:flint) }
 
-// The winners dig, the steam flows, the firms are paid, and then the ground thaws or freezes.
-pub fn Game.play_round(edit self, bids: [Bid]) {
+// Pipes are lagged, the winners dig, the steam flows, the firms are paid, and then the ground thaws
+// or freezes.
+pub fn Game.play_round(edit self, bids: [Bid], lags: [Lag] = []) {
   proved require not @is_over() and is_one_per_firm(bids)
   proved require every bid in bids { @allows(bid) }
+  proved require is_sole_move(lags, bids) and every lag in lags { @allows_lag(lag) }
   claim terminates
   claim @history.size == old @history.size + 1 and (old @history).is_prefix_of(@history)
 
-  // Every bid goes into the auction, and into the record.
+  // Every bid goes into the auction, and every move into the record.
   claim @history.last() is some(round)
     and round.bids == bids
+    and round.lags == lags
     and round.winners == auction.winners(bids, (old self).order())
 
   claim @history.last() is some(round)
     and (every winner in round.winners { bids.has(winner) })
-    and @pipes == old @pipes + round.winners.map(winner => winner.pipe)
+    and @pipes == after_lagging(old @pipes, lags) + round.winners.map(winner => winner.pipe)
 
-  // A firm's coins change by what the steam earned it, tolls included, and by a bid only if that
-  // won.
+  // A pipe stays as it was, unless its own firm lags it. That lasts for good, and new pipes are
+  // bare.
+  claim every at, was in old @pipes {
+    @pipes[at] == Pipe {
+      ..was,
+      is_lagged: was.is_lagged or lags.has(Lag { street: was.street, firm: was.owner }),
+    }
+  }
+
+  claim every pipe in @pipes[(old @pipes).size..] { not pipe.is_lagged }
+
+  // A firm's coins change by what the steam earned it, tolls included, by its lagging, and by a bid
+  // only if that won.
   claim @history.last() is some(round) and every firm: Firm {
     @coins(firm)
       == (old self).coins(firm)
         + income(firm, @flow.loads, round.weather)
         - spent_by(firm, round.winners)
+        - spent_on_lagging(firm, lags)
   }
 
   // No toll is lost on its way, and none is received that wasn't paid.
@@ -138,6 +189,7 @@ pub fn Game.play_round(edit self, bids: [Bid]) {
       == (old self).all_coins()
         + trade(@flow.loads, round.weather)
         - round.winners.sum(winner => winner.price)
+        - 10 * lags.size
 
   // The round's ledger tells the same story.
   claim @history.last() is some(round) and every firm: Firm {
@@ -156,7 +208,7 @@ pub fn Game.play_round(edit self, bids: [Bid]) {
   order = @order()
   weather = @weather()
   winners = auction.winners(bids, order)
-  pipes = @pipes + winners.map(winner => winner.pipe)
+  pipes = after_lagging(@pipes, lags) + winners.map(winner => winner.pipe)
   flow = dispatch.route_steam(@town, pipes, order, weather)
   ledger = Ledger.of(flow)
 
@@ -169,11 +221,16 @@ pub fn Game.play_round(edit self, bids: [Bid]) {
     purses[Int(winner.pipe.owner)] -= winner.price
   }
 
+  for lag in lags { purses[Int(lag.firm)] -= lagging_price }
   for firm in Firm.all { purses[Int(firm)] += ledger.account(firm).earnings() }
 
   // Without this step, the claim about coins is proved only by the prover's longer search.
   prove every firm: Firm {
-    purses[Int(firm)] == @coins(firm) + income(firm, flow.loads, weather) - spent_by(firm, winners)
+    purses[Int(firm)]
+      == @coins(firm)
+        + income(firm, flow.loads, weather)
+        - spent_by(firm, winners)
+        - spent_on_lagging(firm, lags)
   } by {
     cases firm
   }
@@ -186,5 +243,5 @@ pub fn Game.play_round(edit self, bids: [Bid]) {
   @ground = @ground.after(flow)
   @pipes = pipes
   @flow = flow
-  @history.push(Round { weather, bids, winners, ledger })
+  @history.push(Round { weather, bids, winners, lags, ledger })
 }

@@ -1,4 +1,4 @@
-import ./helpers { pipe, town_with }
+import ./helpers { lag, lagged, pipe, street, town_with, with_snaps }
 import ./pipes { Gauge }
 
 fn bid(name: Str, firm: Firm, price: Int, gauge: Gauge = :narrow) -> Bid {
@@ -38,4 +38,47 @@ test "winter ends after 12 rounds, and may end in a tie" {
   var game = Game.new(town_with([]))
   while not game.is_over() { game.play_round([]) }
   expect game.history.size == 12 and game.leaders() == Firm.all
+}
+
+test "lagging is refused with no pipe, for another's, a second time or with too few coins" {
+  var game = Game.new(town_with([]))
+  game.play_round([bid("C3-D3", :ember, 51), bid("D3-D4", :you, 50)])
+
+  expect game.lag_refusal(lag("D3-E3", :you)) == :no_pipe
+  expect game.lag_refusal(lag("C3-D3", :you)) == :owned_by(:ember)
+  expect game.lag_refusal(lag("C3-D3", :ember)) == :unaffordable
+  expect game.lag_refusal(lag("D3-D4", :you)) is none
+
+  game.play_round([], [lag("D3-D4", :you)])
+  expect game.coins(:you) == 0
+  expect game.lag_refusal(lag("D3-D4", :you)) == :already_lagged
+}
+
+test "lagging costs 10, works in the same round and lasts" {
+  var game = Game.new(with_snaps(town_with([("D4", 2), ("D5", 3)]), [4, 7]))
+  game.play_round([bid("D3-D4", :you, 20)])
+  game.play_round([bid("D4-D5", :ember, 20)])
+  game.play_round([])
+
+  before = Firm.all.map(firm => game.coins(firm))
+  game.play_round([], [lag("D3-D4", :you)])
+  expect game.pipes == [lagged("D3-D4", :you), pipe("D4-D5", :ember)]
+  expect Firm.all.map(firm => game.coins(firm) - before[Int(firm)]) == [44 - 10, 33, 9]
+
+  for _ in 5..=7 { game.play_round([]) }
+  expect game.history[6].ledger == game.history[3].ledger
+}
+
+test "firms can lag and dig in one round, and a wide, idle pipe under frost can be lagged" {
+  var game = Game.new(with_snaps(town_with([]), [3, 4]))
+  game.play_round([bid("C3-D3", :ember, 20)])
+  game.play_round([])
+  game.play_round([bid("D4-D5", :you, 35, :wide)])
+  expect game.ground.frost_at(street("D4-D5")) == 1
+
+  lags = [lag("D4-D5", :you), lag("C3-D3", :ember)]
+  expect lags.all(wanted => game.lag_refusal(wanted) is none)
+  game.play_round([bid("D3-E3", :flint, 20)], lags)
+  expect game.pipes.map(laid => laid.is_lagged) == [true, true, false]
+  expect Firm.all.map(firm => game.coins(firm)) == [15, 30, 40]
 }

@@ -2,7 +2,7 @@
 import random
 import ./firms { Firm }
 import ./grid { Junction, Street }
-import ./pipes { Gauge, Pipe }
+import ./pipes { Gauge, Lag, Pipe }
 import ./town { Houses, Town }
 import ./weather { Forecast }
 
@@ -18,6 +18,8 @@ pub fn pipe(name: Str, owner: Firm, gauge: Gauge = :narrow) -> Pipe {
 }
 
 pub fn lagged(name: Str, owner: Firm) -> Pipe { Pipe { ..pipe(name, owner), is_lagged: true } }
+
+pub fn lag(name: Str, firm: Firm) -> Lag { Lag { street: street(name), firm } }
 
 // A town with only these houses. Its yard is at D3, as always.
 pub fn town_with(blocks: [(Str, Houses)]) -> Town {

@@ -10,6 +10,18 @@ pub table Gauge | capacity: Int | price: Int {
 
 pub data Pipe { street: Street, gauge: Gauge, owner: Firm, is_lagged: Bool = false }
 
+// A firm's order to lag the pipe in a street.
+pub data Lag { street: Street, firm: Firm }
+
+pub const lagging_price = 10
+
+// The same pipes in the same order, once this lagging is done.
+pub fn after_lagging(pipes: [Pipe], lags: [Lag]) -> List<Pipe> {
+  pipes.map(pipe => {
+    Pipe { ..pipe, is_lagged: pipe.is_lagged or lags.any(lag => lag.street == pipe.street) }
+  })
+}
+
 // What one load costs for a pipe that it goes through. The toll is only for a borrowed pipe.
 pub table Tariff | pumping: Int | toll: Int {
   mild           | 1            | 3
