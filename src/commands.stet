@@ -1,25 +1,29 @@
 // Reads a line that the player typed.
 import ./auction { Bid }
-import ./grid { Junction }
-import ./pipes { Gauge, Pipe }
+import ./grid { Junction, Street }
+import ./pipes { Gauge, Lag, Pipe }
 
-pub type Command = bid(Bid) | pass | survey | forecast | map | ledger | help | quit
+pub type Command = bid(Bid) | lag(Lag) | pass | survey | forecast | map | ledger | help | quit
 
 pub table Mistake | message: Str {
-  unknown_command | "That isn't a command. Try bid, pass, survey, forecast, map, ledger, help or quit."
+  unknown_command | "That isn't a command. Try bid, lag, pass, survey, forecast, map, ledger, help or quit."
   bad_bid         | "Write a bid like this: bid D3 E3, or bid D3 E3 wide, or bid D3 E3 wide 40."
+  bad_lag         | "Name one of your pipes like this: lag D3 D4."
   no_junction     | "Junctions run from A1 to G5."
   no_street       | "A trench joins two junctions that are next to each other, such as D3 and E3."
+  no_lag_street   | "That's no street. A pipe joins two junctions that are next to each other."
 }
 
 pub fn parse(line: Str) -> Command {
-  // The player can't bid in a rival's name.
+  // The player can't bid or lag in a rival's name.
   claim if succeeds and result is :bid(bid) { bid.pipe.owner == :you }
+  claim if succeeds and result is :lag(lag) { lag.firm == :you }
 
   lowered = line.lower_ascii()
   words = lowered.words().list()
   match words {
     ["bid" | "b", ..] => :bid(parse_bid(words[1..]))
+    ["lag", ..] => :lag(parse_lag(words[1..]))
     ["pass" | "p"] => :pass
     ["survey" | "s"] => :survey
     ["forecast" | "f"] => :forecast
@@ -31,15 +35,23 @@ pub fn parse(line: Str) -> Command {
   }
 }
 
-// The street may be written as "d3 e3" or as "d3-e3".
-fn parse_bid(words: [Str]) -> Bid {
-  first = words.first() else fail Mistake.bad_bid
-  if first.cut('-') is (from, some(to)) { return bid_between(from, to, words[1..]) }
-  bid_between(first, words.get(1) else fail Mistake.bad_bid, words[2..])
+// Reads a street, written as "d3 e3" or as "d3-e3", and says how many words it took.
+fn parse_street(words: [Str], if_missing: Mistake, if_apart: Mistake) -> (Street, Size) {
+  (from, after_dash) = (words.first() else fail if_missing).cut('-')
+  to = after_dash else words.get(1) else fail if_missing
+  street = grid.street_between(junction(from), junction(to)) else fail if_apart
+  (street, if after_dash is none { 2 } else { 1 })
 }
 
-fn bid_between(from: Str, to: Str, terms: [Str]) -> Bid {
-  street = grid.street_between(junction(from), junction(to)) else fail Mistake.no_street
+fn parse_lag(words: [Str]) -> Lag {
+  (street, used) = parse_street(words, :bad_lag, :no_lag_street)
+  if used < words.size { fail Mistake.bad_lag }
+  Lag { street, firm: :you }
+}
+
+fn parse_bid(words: [Str]) -> Bid {
+  (street, used) = parse_street(words, :bad_bid, :no_street)
+  terms = words[used..]
   named = Gauge.from_name(terms.first() else "")
   gauge = named else :narrow
   price = match terms[if named is none { 0 } else { 1 }..] {

@@ -13,6 +13,9 @@ import ./weather { Weather }
 pub const round_count = 12
 pub const starting_coins = 60
 
+// What a firm does with a round, unless it passes.
+pub type Move = bid(Bid) | lag(Lag)
+
 // What happened in one round.
 pub data Round {
   weather: Weather,
@@ -123,6 +126,14 @@ pub fn Game.lag_refusal(self, lag: Lag) -> LagRefusal? {
   if pipe.is_lagged { return :already_lagged }
   if @coins(lag.firm) < lagging_price { return :unaffordable }
   none
+}
+
+// The move is this firm's, and it's legal.
+pub spec fn Game.allows_move(self, firm: Firm, move: Move) -> Bool {
+  match move {
+    :bid(bid) => bid.pipe.owner == firm and @allows(bid)
+    :lag(lag) => lag.firm == firm and @allows_lag(lag)
+  }
 }
 
 // A firm that lags a pipe neither bids nor lags another.

@@ -34,6 +34,9 @@ test "the help gives the README's prices" with scenarios {
       "A house pays 14 for one load.",
       "costs 1 for pumping, and a borrowed one also earns its owner a toll of 3.",
       "In a cold snap a house pays 20, but a bare pipe costs 3 for pumping.",
+      "may lag one of its own pipes for 10 coins.",
+      "In a snap, a lagged pipe costs 1 for pumping, and its toll is 4.",
+      "a lagged pipe, with its owner in lower case",
     ] {
       expect output.contains(sentence)
     }
@@ -79,6 +82,16 @@ test "the opening and the command give the forecast, and the prompts follow it" 
     expect prompts.map(line => line.contains("It's a cold snap."))
       == [false, false, true, false, false]
     expect prompts.all(line => line.contains("It's mild.") != line.contains("snap"))
+  })
+}
+
+test "in round 1 there's nothing to lag, and trying costs nothing" with scenarios {
+  with_tool(() => {
+    output =
+      run_command("--town {each(1, 2, -7)}", input: "lag D3 D4\nlag D3 D5\nforecast\n").stdout
+    expect output.contains("D3-D4 has no pipe to lag.\n") and output.contains("That's no street.")
+    expect output.count(", 11, 12. The other rounds are mild.") == 2
+    expect output.count("Round 1 of 12 (order: You, Ember, Flint). You have 60 coins.") == 4
   })
 }
 

@@ -11,6 +11,7 @@ pub const key = [
   "[###] the boiler yard     (YEo) three houses: warmed by You, by Ember, and cold",
   "....  thawed: dig here    ─E4→─ Ember's narrow pipe, carrying 4 loads east",
   " *3   3 layers of frost   ══F══ Flint's wide pipe, carrying nothing",
+  "                          ─y2→─ a lagged pipe, with its owner in lower case",
 ]
 
 pub fn draw(game: Game) -> List<Text> {
@@ -62,8 +63,10 @@ fn line_in(game: Game, street: Street) -> Line? {
 }
 
 fn label(line: Line, onward: Str, back: Str) -> Text {
-  if line.steam == 0 { return line.pipe.owner.letter }
-  "{line.pipe.owner.letter}{line.steam}{if line.from < line.to { onward } else { back }}"
+  letter = line.pipe.owner.letter
+  owner = if line.pipe.is_lagged { letter.lower_ascii() } else { Text(letter) }
+  if line.steam == 0 { return owner }
+  "{owner}{line.steam}{if line.from < line.to { onward } else { back }}"
 }
 
 fn surface(game: Game, street: Street, thawed: Str) -> Text {

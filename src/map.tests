@@ -1,4 +1,4 @@
-import ./helpers { pipe, town_with }
+import ./helpers { lag, pipe, town_with }
 import ./survey { lowest_bid }
 
 test "the map shows houses, pipes, steam and frost" {
@@ -19,4 +19,14 @@ test "the map shows houses, pipes, steam and frost" {
        *4         *4         *2          :         *2         *4         *4
     5   +    *4    +    *4    +    *2    +    *2    +    *4    +    *4   (o)
     """
+}
+
+test "a lagged pipe's owner is in lower case, and its customers aren't" {
+  var game = Game.new(town_with([("D4", 2), ("E3", 1)]))
+  laid = [pipe("D3-D4", :you, :wide), pipe("D3-E3", :ember), pipe("C3-D3", :flint)]
+  game.play_round(laid.map(lowest_bid))
+  game.play_round([], [lag("D3-D4", :you), lag("D3-E3", :ember), lag("C3-D3", :flint)])
+
+  drawn = draw(game).join("\n")
+  expect drawn.contains("──f───[###]─e1→── (E)") and drawn.contains("║y2↓")
 }

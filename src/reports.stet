@@ -3,6 +3,7 @@ import unicode { Align }
 import ./firms { Firm }
 import ./game { Game, Round }
 import ./grid { junction_name }
+import ./pipes { lagging_price }
 import ./survey { Estimate, Lead }
 
 pub fn forecast(game: Game) -> Text {
@@ -10,7 +11,7 @@ pub fn forecast(game: Game) -> Text {
   "Forecast: cold snaps in rounds {rounds}. The other rounds are mild."
 }
 
-// What came of each firm's bid, and the round's ledger.
+// What came of each firm's move, and the round's ledger.
 pub fn latest_round(game: Game) -> Text {
   round = game.history.last() else panic("a round has been played")
   heading: List<Text> = [
@@ -29,12 +30,16 @@ pub fn latest_round(game: Game) -> Text {
     ])
   })
 
-  Firm.all.map(firm => "{bid_outcome(round, firm)}\n").join("")
+  Firm.all.map(firm => "{move_outcome(round, firm)}\n").join("")
     + "The round was {round.weather.description}.\n\n"
     + number_table([heading] + rows)
 }
 
-fn bid_outcome(round: Round, firm: Firm) -> Text {
+fn move_outcome(round: Round, firm: Firm) -> Text {
+  if round.lags.first_where(lag => lag.firm == firm) is some(lag) {
+    return "{firm.title} lagged {lag.street} for {lagging_price}."
+  }
+
   bid = round.bids.first_where(bid => bid.pipe.owner == firm) else return "{firm.title} passed."
   street = bid.pipe.street
   winner = round.winners.first_where(winner => winner.pipe.street == street)
@@ -70,6 +75,7 @@ pub fn ledger(game: Game) -> Text {
 
 fn spent(round: Round, firm: Firm) -> Int {
   round.winners.filter(bid => bid.pipe.owner == firm).sum(bid => bid.price)
+    + lagging_price * round.lags.count(lag => lag.firm == firm)
 }
 
 // The trenches that would do the player any good, with the best earners first. A wide pipe is left

@@ -4,9 +4,9 @@ import ./auction { Bid }
 import ./commands
 import ./dispatch { boiler_steam }
 import ./firms { Firm }
-import ./game { Game, Refusal, round_count }
+import ./game { Game, LagRefusal, Move, Refusal, Round, round_count }
 import ./map
-import ./pipes { Gauge, Tariff }
+import ./pipes { Gauge, Lag, Tariff, lagging_price }
 import ./reports
 import ./rivals
 import ./town { Town }
@@ -35,11 +35,13 @@ pub fn Session.prompt(self) -> Text {
 pub fn Session.respond(edit self, line: Str) -> Text {
   require not @is_over()
 
-  // A pass or a legal bid plays one round, and any other line leaves the game as it was.
+  // A pass, a legal bid or a legal lag plays one round, and any other line leaves the game as it
+  // was.
   claim if commands.parse(line) returns command {
     match command {
       :pass => is_next_round(old @game, @game, none)
-      :bid(bid) if (old @game).allows(bid) => is_next_round(old @game, @game, bid)
+      :bid(bid) if (old @game).allows(bid) => is_next_round(old @game, @game, Move.bid(bid))
+      :lag(lag) if (old @game).allows_lag(lag) => is_next_round(old @game, @game, Move.lag(lag))
       else => @game == old @game
     }
   } else {
@@ -50,7 +52,11 @@ pub fn Session.respond(edit self, line: Str) -> Text {
   match command {
     :bid(bid) => {
       if @game.refusal(bid) is some(refusal) { return explain(refusal, bid, @game) }
-      @play(bid)
+      @play(Move.bid(bid))
+    }
+    :lag(lag) => {
+      if @game.lag_refusal(lag) is some(refusal) { return explain_lag(refusal, lag, @game) }
+      @play(Move.lag(lag))
     }
     :pass => @play(none)
     :survey => reports.trenches(@game)
@@ -67,10 +73,10 @@ pub fn Session.respond(edit self, line: Str) -> Text {
 
 // One round was played. Each rival was asked for its bid in the game as it stood, and the auction
 // had exactly what they and the player chose.
-spec fn is_next_round(earlier: Game, later: Game, yours: Bid?) -> Bool {
+spec fn is_next_round(earlier: Game, later: Game, yours: Move?) -> Bool {
   later.history.size == earlier.history.size + 1
     and later.history.last() is some(round)
-    and bid_from(:you, round.bids) == yours
+    and has_made(:you, yours, round)
     and has_heard(:ember, earlier, round.bids)
     and has_heard(:flint, earlier, round.bids)
 }
@@ -81,18 +87,35 @@ spec fn has_heard(rival: Firm, game: Game, bids: [Bid]) -> Bool {
   }
 }
 
+// The round has this move from the firm, and no other.
+spec fn has_made(firm: Firm, move: Move?, round: Round) -> Bool {
+  bid_from(firm, round.bids) == bid_in(move)
+    and round.lags.first_where(lag => lag.firm == firm) == lag_in(move)
+}
+
+fn bid_in(move: Move?) -> Bid? {
+  if move is some(:bid(bid)) { bid } else { none }
+}
+
+fn lag_in(move: Move?) -> Lag? {
+  if move is some(:lag(lag)) { lag } else { none }
+}
+
 spec fn bid_from(firm: Firm, bids: [Bid]) -> Bid? {
   bids.first_where(bid => bid.pipe.owner == firm)
 }
 
-fn Session.play(edit self, yours: Bid?) -> Text {
+fn Session.play(edit self, yours: Move?) -> Text {
   proved require not @game.is_over()
-  proved require if yours is some(bid) { bid.pipe.owner == :you and @game.allows(bid) }
+  proved require if yours is some(move) { @game.allows_move(:you, move) }
   claim is_next_round(old @game, @game, yours)
 
   embers = rivals.choose_bid(@game, :ember, edit @rng)
   flints = rivals.choose_bid(@game, :flint, edit @rng)
-  @game.play_round([yours, embers, flints].filter_map(bid => bid))
+  @game.play_round(
+    [bid_in(yours), embers, flints].filter_map(bid => bid),
+    [yours].filter_map(lag_in),
+  )
 
   report = "{reports.latest_round(@game)}\n\n{@drawn_map()}"
   if not @game.is_over() { return report }
@@ -117,9 +140,19 @@ fn explain(refusal: Refusal, bid: Bid, game: Game) -> Text {
   }
 }
 
+fn explain_lag(refusal: LagRefusal, lag: Lag, game: Game) -> Text {
+  match refusal {
+    :no_pipe => "{lag.street} has no pipe to lag."
+    :owned_by(owner) =>
+      "The pipe in {lag.street} is {owner.title}'s, and you can lag only your own."
+    :already_lagged => "Your pipe in {lag.street} is already lagged."
+    :unaffordable => "Lagging costs {lagging_price}, and you have only {game.coins(:you)}."
+  }
+}
+
 fn help() -> Text {
   (narrow, wide) = (Gauge.narrow, Gauge.wide)
-  (mild, bare) = (Tariff.mild, Tariff.bare_in_snap)
+  (mild, bare, lagged) = (Tariff.mild, Tariff.bare_in_snap, Tariff.lagged_in_snap)
   """
     You, Ember and Flint have {round_count} rounds to heat the town. The richest firm wins.
 
@@ -132,11 +165,16 @@ fn help() -> Text {
     costs {mild.pumping} for pumping, and a borrowed one also earns its owner a toll of {mild.toll}.
     In a cold snap a house pays {Weather.snap.fare}, but a bare pipe costs {bare.pumping} for pumping.
 
+    In place of a bid, a firm may lag one of its own pipes for {lagging_price} coins. That works at
+    once and for good. In a snap, a lagged pipe costs {lagged.pumping} for pumping, and its toll is {lagged.toll}.
+    The map writes its owner in lower case.
+
     A pipe that carries steam thaws the streets around it, for your rivals too.
-    In a snap the heat is weaker, and reaches only the streets that meet it.
+    If it's lagged, or in a snap, it melts one layer, and only in the streets that meet it.
 
       bid D3 E3            bid the price of a narrow pipe for that street
       bid D3 E3 wide 40    choose the size, the offer or both
+      lag D3 D4            lag your pipe in that street
       pass                 dig nothing this round
       survey               see what each trench would earn and open up
       forecast             see which rounds are cold snaps

@@ -1,4 +1,4 @@
-import ./helpers { pipe }
+import ./helpers { pipe, town_with }
 
 test "each rival's choice reaches the auction in every round of a real game" {
   set_time_limit(120s)
@@ -27,4 +27,33 @@ test "the rivals bid the same whatever the player bids, or asks first" {
 
   yours = Bid { pipe: pipe(street, :you), price: 60 }
   expect active.game.history[0].bids == [yours][..] + passive.game.history[0].bids
+}
+
+// You and Ember each own a pipe, in a town with no houses to earn from.
+fn with_pipe_and(coins: Int) -> Session {
+  var session = Session { game: Game.new(town_with([])), rng: random.new(1) }
+  session.game.play_round([
+    Bid { pipe: pipe("D3-D4", :you), price: 60 - coins },
+    Bid { pipe: pipe("C3-D3", :ember), price: 20 },
+  ])
+  session
+}
+
+test "lagging with 9 coins is refused, and doesn't use up the round" {
+  var session = with_pipe_and(9)
+  expect session.respond("lag d4-d3") == "Lagging costs 10, and you have only 9."
+  expect session.game == with_pipe_and(9).game
+}
+
+test "lagging with 10 coins plays the round, and shows in the report, the map and the ledger" {
+  var session = with_pipe_and(10)
+  report = session.respond("lag d4-d3")
+  expect report.starts_with("You lagged D3-D4 for 10.\n")
+  expect report.contains("│y ") and report.contains("─E─")
+  expect session.respond("l").lines()[3].words().list()[..4] == ["2", "0", "0", "10"]
+
+  expect session.respond("lag D3 D4") == "Your pipe in D3-D4 is already lagged."
+  expect session.respond("lag C3 D3")
+    == "The pipe in C3-D3 is Ember's, and you can lag only your own."
+  expect session.game.round() == 3 and session.game.coins(:you) == 0
 }
