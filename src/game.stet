@@ -73,6 +73,9 @@ pub fn Game.weather_ahead(self) -> List<Weather> {
   List.filled_by(@rounds_left(), later => @town.forecast.weather_in(@round() + later))
 }
 
+// This counts the round that's played next.
+pub fn Game.snaps_left(self) -> Int { @weather_ahead().count(weather => weather == :snap) }
+
 pub fn Game.order(self) -> Order {
   // The player is first in round 1, and each round the firm that was first goes to the back.
   claim every turn, firm in result { Int(firm) == (@history.size + turn) % firm_count }

@@ -4,7 +4,7 @@ import ./firms { Firm }
 import ./game { Game, Round }
 import ./grid { junction_name }
 import ./pipes { lagging_price }
-import ./survey { Estimate, Lead }
+import ./survey { Estimate, LagEstimate, Lead }
 
 pub fn forecast(game: Game) -> Text {
   rounds = game.town.forecast.snaps.map(round => "{round}").join(", ")
@@ -123,6 +123,24 @@ fn prospects(estimate: Estimate) -> List<Text> {
 
 fn describe_lead(lead: Lead) -> Text {
   "{lead.houses.with_noun("house", "houses")} at {junction_name(lead.junction)}"
+}
+
+// The pipes that would earn the player more in a snap if they were lagged, with the best first.
+pub fn lagging(game: Game) -> Text {
+  snaps = "Cold snaps left, counting this round: {game.snaps_left()}."
+  useful = survey.survey_lagging(game, :you).filter(estimate => estimate.gain > 0)
+  if useful.is_empty() {
+    return "No pipe that you could lag now would earn you more in a snap.\n{snaps}"
+  }
+
+  heading: List<Text> = ["Lag", "Price", "You", "Rivals"]
+  rows = useful.sorted_by(estimate => -estimate.gain).map(lagging_row)
+  "{number_table([heading] + rows)}\n"
+    + "You, Rivals: the change in this round's earnings, if it were a snap.\n{snaps}"
+}
+
+fn lagging_row(estimate: LagEstimate) -> List<Text> {
+  ["{estimate.lag.street}", "{lagging_price}", signed(estimate.gain), signed(estimate.others_gain)]
 }
 
 pub fn verdict(game: Game) -> Text {

@@ -1,7 +1,7 @@
 import random
 import ./auction { Bid }
 import ./grid { Street }
-import ./helpers { pipe, town_with }
+import ./helpers { lag, pipe, town_with, with_snaps }
 import ./session { Session }
 import ./town { Town }
 
@@ -115,6 +115,50 @@ test "a survey lists each useful outcome of a street once, with the cheapest pip
     earners = survey.survey(game, digger).filter(found => found.gain > 0)
     game.play_round([rng.choice(earners)].filter_map(chosen => survey.lowest_bid(try chosen?.pipe)))
   }
+}
+
+// It's round 4, so the order is You, Ember, Flint. D4 has two houses, and D5 has three.
+fn two_pipes_south(snaps: [Int]) -> Game {
+  var game = Game.new(with_snaps(town_with([("D4", 2), ("D5", 3)]), snaps))
+  game.play_round([survey.lowest_bid(pipe("D3-D4", :you))])
+  game.play_round([survey.lowest_bid(pipe("D4-D5", :ember))])
+  game.play_round([])
+  game
+}
+
+test "the survey shows what lagging would earn in a snap, whatever this round's weather" {
+  expect lagging(two_pipes_south([3, each(4, 6), 11, 12])) == """
+    Lag    Price  You  Rivals
+    D3-D4     10   +7      +3
+    You, Rivals: the change in this round's earnings, if it were a snap.
+    Cold snaps left, counting this round: 3.
+    """
+}
+
+test "the survey lists the best lagging first, and none that's idle or done" {
+  var game = Game.new(town_with([("C3", 1), ("D4", 3)]))
+  for name in ["C3-D3", "D3-E3", "D3-D4"] { game.play_round([survey.lowest_bid(pipe(name, :you))]) }
+  expect streets_to_lag(game) == ["D3-D4", "C3-D3"]
+
+  game.play_round([], [lag("D3-D4", :you)])
+  expect streets_to_lag(game) == ["C3-D3"]
+}
+
+fn streets_to_lag(game: Game) -> List<Text> {
+  lagging(game).lines().filter(line => line.has('-')).map(line => Text(line[..5]))
+}
+
+test "the survey lists no lagging that the player can't afford, but still counts the snaps" {
+  var game = Game.new(with_snaps(town_with([("D4", 1)]), [11, 12]))
+  game.play_round([Bid { pipe: pipe("D3-D4", :you), price: 40 }])
+  expect streets_to_lag(game) == ["D3-D4"]
+
+  game.play_round([Bid { pipe: pipe("D3-E3", :you), price: game.coins(:you) }])
+  expect game.coins(:you) == 3
+  expect lagging(game) == """
+    No pipe that you could lag now would earn you more in a snap.
+    Cold snaps left, counting this round: 2.
+    """
 }
 
 test "the verdict names the richest firm, or all that tie" {

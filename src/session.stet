@@ -59,7 +59,7 @@ pub fn Session.respond(edit self, line: Str) -> Text {
       @play(Move.lag(lag))
     }
     :pass => @play(none)
-    :survey => reports.trenches(@game)
+    :survey => "{reports.trenches(@game)}\n\n{reports.lagging(@game)}"
     :forecast => reports.forecast(@game)
     :map => @map_with_key()
     :ledger => reports.ledger(@game)
@@ -176,7 +176,7 @@ fn help() -> Text {
       bid D3 E3 wide 40    choose the size, the offer or both
       lag D3 D4            lag your pipe in that street
       pass                 dig nothing this round
-      survey               see what each trench would earn and open up
+      survey               see what each trench would earn and open up, and what to lag
       forecast             see which rounds are cold snaps
       map, ledger, help, quit
     """

@@ -57,3 +57,10 @@ test "lagging with 10 coins plays the round, and shows in the report, the map an
     == "The pipe in C3-D3 is Ember's, and you can lag only your own."
   expect session.game.round() == 3 and session.game.coins(:you) == 0
 }
+
+test "the survey lists lagging under the trenches, even if there are none" {
+  var session = Session { game: Game.new(town_with([("D4", 1)])), rng: random.new(1) }
+  session.game.play_round([Bid { pipe: pipe("D3-D4", :you), price: 60 }])
+  listing = session.respond("survey")
+  expect listing.starts_with("No trench") and listing.contains("\nD3-D4     10   +1      +1\n")
+}

@@ -1,5 +1,6 @@
-// Estimates what a trench would earn and open up, by trying it on a copy of the town. It supposes
-// that nobody else digs, and sees nothing that isn't on the map.
+// Estimates what a trench would earn and open up, or what lagging would earn, by trying it on a
+// copy of the town. It supposes that nobody else digs or lags, and sees only the map and the
+// forecast.
 import ./auction { Bid }
 import ./dispatch { boiler_steam, route_steam }
 import ./firms { Firm, firm_count }
@@ -8,7 +9,7 @@ import ./game { Game }
 import ./grid { Junction, Street, distance }
 import ./ground { Ground, deepest_frost }
 import ./ledger { Ledger }
-import ./pipes { Gauge, Pipe }
+import ./pipes { Gauge, Lag, Pipe, after_lagging }
 import ./routes { Route }
 import ./town { yard }
 import ./weather { Weather }
@@ -27,6 +28,9 @@ pub data Estimate {
   lead: Lead?,         // The best that this opens up for the digger.
   others_lead: Lead?,  // The best that it opens up for a competitor.
 }
+
+// What lagging a pipe would change in this round's earnings, if the round were a snap.
+pub data LagEstimate { lag: Lag, gain: Int, others_gain: Int }
 
 // How the town would fare with some set of pipes, with this round's order. `flows` has the steam in
 // each kind of weather, and `diggable` is what could be dug in a later round.
@@ -58,6 +62,39 @@ pub fn survey(game: Game, firm: Firm) -> List<Estimate> {
 
   now = outlook(game, game.pipes)
   legal_pipes(game, firm).map(pipe => estimate(game, now, pipe))
+}
+
+// Estimates the lagging of every pipe that the firm could lag now.
+pub fn survey_lagging(game: Game, firm: Firm) -> List<LagEstimate> {
+  claim every estimate in result { estimate.lag.firm == firm and game.allows_lag(estimate.lag) }
+  claim every lag: Lag {
+    if lag.firm == firm and game.allows_lag(lag) {
+      any estimate in result { estimate.lag == lag }
+    }
+  }
+
+  now = route_steam(game.town, game.pipes, game.order(), :snap)
+  legal_lags(game, firm).map(lag => estimate_lagging(game, now, lag))
+}
+
+fn legal_lags(game: Game, firm: Firm) -> List<Lag> {
+  claim every lag in result { lag.firm == firm and game.allows_lag(lag) }
+  claim every lag: Lag {
+    if lag.firm == firm and game.allows_lag(lag) { result.has(lag) }
+  }
+
+  game.pipes
+    .map(pipe => Lag { street: pipe.street, firm })
+    .filter(lag => game.lag_refusal(lag) is none)
+}
+
+fn estimate_lagging(game: Game, now: Flow, lag: Lag) -> LagEstimate {
+  claim result.lag == lag
+
+  then = route_steam(game.town, after_lagging(game.pipes, [lag]), game.order(), :snap)
+  gains = Firm.all.map(firm => earnings(then, firm) - earnings(now, firm))
+  own = gains[Int(lag.firm)]
+  LagEstimate { lag, gain: own, others_gain: gains.sum() - own }
 }
 
 fn legal_pipes(game: Game, firm: Firm) -> List<Pipe> {

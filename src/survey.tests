@@ -209,3 +209,34 @@ test "what a survey says that a trench opens up is what playing on opens up" {
 
   expect compared > 4 * unsteady
 }
+
+test "in a snap, a lagging's estimate is what the firms then earn, if nobody else moves" {
+  set_time_limit(120s)
+  seed = each(1..=4)
+  var game = Game.new(Town.generate(seed)), rng = random.new(seed), compared = 0
+  while not game.is_over() {
+    found = Firm.all.flat_map(firm => survey_lagging(game, firm))
+    if game.weather() == :snap {
+      var idle = copy game
+      idle.play_round([])
+      for tried in found {
+        var lagged = copy game
+        lagged.play_round([], [tried.lag])
+        changes = Firm.all.map(firm => lagged.coins(firm) - idle.coins(firm))
+        own = changes[Int(tried.lag.firm)]
+        expect own == tried.gain - 10 and changes.sum() - own == tried.others_gain
+        compared += 1
+      }
+    }
+
+    best = Firm.all.map(firm => survey(game, firm).max_by(trench => trench.gain))
+    bids = best.filter_map(chosen => lowest_bid(try chosen?.pipe))
+    if rng.below(3) == 0 and rng.choice(found) is some(chosen) {
+      game.play_round(bids.filter(bid => bid.pipe.owner != chosen.lag.firm), [chosen.lag])
+    } else {
+      game.play_round(bids)
+    }
+  }
+
+  expect compared >= 20
+}
