@@ -75,10 +75,9 @@ fn shortlist(game: Game, firm: Firm, temper: Temper) -> List<Estimate> {
 fn worth(estimate: Estimate, temper: Temper, rounds: Int) -> Int {
   // A bare pipe's toll is the same in any weather.
   later_tolls = estimate.traffic * Tariff.mild.toll * max(rounds - traffic_delay, 0)
-  own = estimate.gain * rounds
-    + (lead_worth(estimate.lead, rounds) + later_tolls) * temper.hope / 100
+  own = estimate.winter_gain + (lead_worth(estimate.lead, rounds) + later_tolls) * temper.hope / 100
   theirs =
-    estimate.others_gain * rounds + lead_worth(estimate.others_lead, rounds) * temper.hope / 100
+    estimate.others_winter_gain + lead_worth(estimate.others_lead, rounds) * temper.hope / 100
   own - theirs * temper.envy / 100 - estimate.pipe.gauge.price
 }
 

@@ -1,5 +1,5 @@
 import ./game { starting_coins }
-import ./helpers { at, pipe, town_with }
+import ./helpers { at, pipe, town_with, with_snaps }
 import ./town { Town }
 
 fn all_in(game: Game, name: Str, firm: Firm) -> Bid {
@@ -48,12 +48,14 @@ test "a rival varies its street and its price" {
   expect bids.any(bid => bid?.price != bids[0]?.price)
 }
 
-// A narrow pipe that earns 5 a round, and does nothing else.
+// A narrow pipe that earns 5 in each of 10 rounds, and does nothing else.
 fn plain_estimate() -> Estimate {
   Estimate {
     pipe: pipe("D3-E3", :ember),
     gain: 5,
     others_gain: 0,
+    winter_gain: 10 * 5,
+    others_winter_gain: 0,
     thaws: 0,
     traffic: 0,
     lead: none,
@@ -76,7 +78,10 @@ test "Ember hopes for more than Flint from what a trench opens up" {
 test "only Flint resents what a trench gives its competitors" {
   plain = plain_estimate()
   others_lead = Lead { junction: at("F3"), houses: 3, gain: 18 }
-  for generous in [Estimate { ..plain, others_gain: 20 }, Estimate { ..plain, others_lead }] {
+  for generous in [
+    Estimate { ..plain, others_winter_gain: 10 * 20 },
+    Estimate { ..plain, others_lead },
+  ] {
     expect worth_to(:ember, generous) == worth_to(:ember, plain)
     expect worth_to(:flint, generous) < worth_to(:flint, plain)
   }
@@ -98,6 +103,17 @@ test "a rival passes when a pipe can't pay for itself before spring" {
   var game = Game.new(town_with([("E3", 1)]))
   while game.rounds_left() > 1 { game.play_round([]) }
   expect bid_of(game, :ember) is none
+}
+
+test "a rival rates a trench by the weather that's still to come" {
+  // Ember would earn 13 a round from the house, or 17 in a snap, and the pipe costs 20.
+  has_snap = each(true, false)
+  var game = Game.new(with_snaps(town_with([("E3", 1)]), if has_snap { [12] } else { [] }))
+  while game.rounds_left() > 2 { game.play_round([]) }
+  estimate = survey.survey(game, :ember).first_where(found => found.pipe == pipe("D3-E3", :ember))
+    else panic("the survey should cover it")
+  expect estimate.gain == 13
+  expect worth(estimate, :eager, 2) == 13 + (if has_snap { 17 } else { 13 }) - 20
 }
 
 test "a rival that has spent everything passes" {

@@ -18,11 +18,13 @@ import ./weather { Weather }
 // of the later rounds.
 pub data Lead { junction: Junction, houses: Int, gain: Int }
 
-// Gains are in coins a round, compared with leaving the street alone.
+// Gains are in coins, compared with leaving the street alone. The first two are for this round.
 pub data Estimate {
   pipe: Pipe,
   gain: Int,
   others_gain: Int,
+  winter_gain: Int,  // This adds up all the rounds that are left, by the forecast.
+  others_winter_gain: Int,
   thaws: Int,          // The empty streets that only this pipe's heat would thaw.
   traffic: Int,        // The further loads that it might carry once the pipes reach further.
   lead: Lead?,         // The best that this opens up for the digger.
@@ -137,6 +139,8 @@ fn estimate(game: Game, now: Outlook, pipe: Pipe) -> Estimate {
     pipe,
     gain: gain(now, then, firm, weather),
     others_gain: others.sum(other => gain(now, then, other, weather)),
+    winter_gain: winter_gain(game, now, then, firm),
+    others_winter_gain: others.sum(other => winter_gain(game, now, then, other)),
     thaws: then.diggable.count(opening => not now.opens(opening.street)),
     traffic: traffic(game, then, then.flow_in(weather).lines[game.pipes.size]),
     lead: new_lead(game, now, then, firm),
@@ -169,6 +173,11 @@ fn outlook(game: Game, pipes: [Pipe]) -> Outlook {
 
 fn gain(now: Outlook, then: Outlook, firm: Firm, weather: Weather) -> Int {
   earnings(then.flow_in(weather), firm) - earnings(now.flow_in(weather), firm)
+}
+
+fn winter_gain(game: Game, now: Outlook, then: Outlook, firm: Firm) -> Int {
+  snaps = game.snaps_left()
+  gain(now, then, firm, :snap) * snaps + gain(now, then, firm, :mild) * (game.rounds_left() - snaps)
 }
 
 fn earnings(flow: Flow, firm: Firm) -> Int { Ledger.of(flow).account(firm).earnings() }
