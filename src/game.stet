@@ -16,6 +16,14 @@ pub const starting_coins = 60
 // What a firm does with a round, unless it passes.
 pub type Move = bid(Bid) | lag(Lag)
 
+pub fn bid_in(move: Move?) -> Bid? {
+  if move is some(:bid(bid)) { bid } else { none }
+}
+
+pub fn lag_in(move: Move?) -> Lag? {
+  if move is some(:lag(lag)) { lag } else { none }
+}
+
 // What happened in one round.
 pub data Round {
   weather: Weather,

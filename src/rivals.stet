@@ -1,11 +1,11 @@
-// How the computer's firms choose their bids. They see the same map and surveys as the player, and
-// never anybody's bid.
+// How the computer's firms choose their moves. They see the same map, forecast and surveys as the
+// player, and never anybody's move.
 import random
 import ./auction { Bid }
 import ./firms { Firm }
-import ./game { Game }
-import ./pipes { Gauge, Pipe, Tariff }
-import ./survey { Estimate, Lead, can_lay, lowest_bid }
+import ./game { Game, Move }
+import ./pipes { Gauge, Pipe, Tariff, lagging_price }
+import ./survey { Estimate, LagEstimate, Lead, can_lay, lowest_bid }
 
 // Each of these is a percentage.
 // - hope: how much of the future business the firm expects to get.
@@ -27,21 +27,49 @@ table temper_of(firm: Firm) -> Temper {
 // The rounds that it usually takes for the pipes to reach beyond a new one.
 const traffic_delay = 3
 
-// The firm's bid for this round, or none if no trench would pay for itself. Chance picks the street
+// The firm's move for this round, or none if nothing would pay for itself. Chance picks the street
 // and the premium, since a sealed bid that could be worked out would always be beaten by a coin.
-pub fn choose_bid(game: Game, firm: Firm, edit rng: random.Rng) -> Bid? {
-  // A rival never bids on a trench that it can't afford or legally dig.
-  claim if result is some(bid) { bid.pipe.owner == firm and game.allows(bid) }
+pub fn choose_move(game: Game, firm: Firm, edit rng: random.Rng) -> Move? {
+  // A rival never bids on a trench that it can't afford or legally dig, and lags by the same rules
+  // as the player.
+  claim if result is some(move) { game.allows_move(firm, move) }
 
   temper = temper_of(firm)
   choices = shortlist(game, firm, temper)
+  if best_lagging(game, firm, temper) is some(best) {
+    value = lagging_worth(best, temper, game.snaps_left())
+    if choices.all(choice => worth(choice, temper, game.rounds_left()) < value) {
+      return Move.lag(best.lag)
+    }
+  }
+
   if choices.is_empty() { return none }
   chosen = choices[rng.below(choices.size)]
   bid = lowest_bid(chosen.pipe)
-  if not may_be_contested(game, chosen.pipe) { return bid }
+  if not may_be_contested(game, chosen.pipe) { return Move.bid(bid) }
 
   most = max(worth(chosen, temper, game.rounds_left()) * temper.nerve / 100, 1)
-  Bid { ..bid, price: min(bid.price + rng.between(1, most), game.coins(firm)) }
+  Move.bid(Bid { ..bid, price: min(bid.price + rng.between(1, most), game.coins(firm)) })
+}
+
+fn best_lagging(game: Game, firm: Firm, temper: Temper) -> LagEstimate? {
+  claim if result is some(best) { best.lag.firm == firm and game.allows_lag(best.lag) }
+
+  // The firm itself has to get more than the price back, whatever it would cost the others.
+  claim if result is some(best) { best.gain * game.snaps_left() > 10 }
+
+  snaps = game.snaps_left()
+  survey.survey_lagging(game, firm)
+    .filter(
+      estimate => estimate.gain * snaps > lagging_price
+        and lagging_worth(estimate, temper, snaps) > 0
+    )
+    .max_by(estimate => lagging_worth(estimate, temper, snaps))
+}
+
+// The coins that lagging should bring in over the remaining snaps, less its price.
+fn lagging_worth(estimate: LagEstimate, temper: Temper, snaps: Int) -> Int {
+  estimate.gain * snaps - estimate.others_gain * snaps * temper.envy / 100 - lagging_price
 }
 
 // A firm doesn't know its competitors' tempers, and takes them to be even.

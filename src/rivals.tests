@@ -1,16 +1,18 @@
-import ./game { starting_coins }
-import ./helpers { at, pipe, town_with, with_snaps }
-import ./town { Town }
+import ./game { bid_in, lag_in, starting_coins }
+import ./helpers { at, lag, pipe, town_with, with_snaps }
+import ./town { Houses, Town }
 
 fn all_in(game: Game, name: Str, firm: Firm) -> Bid {
   Bid { pipe: pipe(name, firm), price: game.coins(firm) }
 }
 
 // Tries several rolls of the dice.
-fn bid_of(game: Game, firm: Firm) -> Bid? {
+fn move_of(game: Game, firm: Firm) -> Move? {
   var rng = random.new(each(0..5))
-  choose_bid(game, firm, edit rng)
+  choose_move(game, firm, edit rng)
 }
+
+fn bid_of(game: Game, firm: Firm) -> Bid? { bid_in(move_of(game, firm)) }
 
 fn pipe_chosen(game: Game, firm: Firm) -> Pipe? { bid_of(game, firm)?.pipe }
 
@@ -42,7 +44,7 @@ test "a rival bids the list price for a street that only it can afford" {
 test "a rival varies its street and its price" {
   game = Game.new(town_with([("C3", 3), ("E3", 3)]))
   var rng = random.new(1)
-  bids = List.filled_by(20, _ => choose_bid(game, :ember, edit rng))
+  bids = List.filled_by(20, _ => bid_in(choose_move(game, :ember, edit rng)))
   expect Set.of(bids.map(bid => bid?.pipe))
     == Set.of([some(pipe("C3-D3", :ember)), some(pipe("D3-E3", :ember))])
   expect bids.any(bid => bid?.price != bids[0]?.price)
@@ -92,7 +94,10 @@ test "Flint bids more than Ember for a contested street" {
   var rng = random.new(1)
   totals = [Firm.ember, :flint].map(rival => {
     List
-      .filled_by(40, _ => choose_bid(game, rival, edit rng)?.price else panic("it should bid"))
+      .filled_by(
+        40,
+        _ => bid_in(choose_move(game, rival, edit rng))?.price else panic("it should bid"),
+      )
       .sum()
   })
 
@@ -102,7 +107,7 @@ test "Flint bids more than Ember for a contested street" {
 test "a rival passes when a pipe can't pay for itself before spring" {
   var game = Game.new(town_with([("E3", 1)]))
   while game.rounds_left() > 1 { game.play_round([]) }
-  expect bid_of(game, :ember) is none
+  expect move_of(game, :ember) is none
 }
 
 test "a rival rates a trench by the weather that's still to come" {
@@ -119,16 +124,56 @@ test "a rival rates a trench by the weather that's still to come" {
 test "a rival that has spent everything passes" {
   var game = Game.new(town_with([("E3", 3)]))
   game.play_round([all_in(game, "C3-D3", :ember)])
-  expect bid_of(game, :ember) is none
+  expect move_of(game, :ember) is none
+}
+
+// The firm has a pipe to D4's three houses, and it's round 4. Lagging it would earn the firm 4 in
+// each snap, and its competitors 2.
+fn with_pipe_to_lag(firm: Firm, snaps: [Int], east: Houses = 0) -> Game {
+  var game = Game.new(with_snaps(town_with([("D4", 3), ("E3", east)]), snaps))
+  game.play_round([lowest_bid(pipe("D3-D4", firm))])
+  while game.round() < 4 { game.play_round([]) }
+  game
+}
+
+test "a rival lags only if the snaps that are left would bring back more than 10" {
+  rival = each(Firm.ember, :flint)
+  expect move_of(with_pipe_to_lag(rival, [4, 11, 12]), rival) == Move.lag(lag("D3-D4", rival))
+  expect move_of(with_pipe_to_lag(rival, [3, 11, 12]), rival) is none
+}
+
+test "a rival doesn't lag just to break even" {
+  // Ember goes first in round 2, so it would gain 2 in each of five snaps.
+  var game = Game.new(with_snaps(town_with([("D4", 1)]), [8, 9, 10, 11, 12]))
+  game.play_round([lowest_bid(pipe("D3-D4", :ember))])
+  expect survey.survey_lagging(game, :ember).map(found => found.gain) == [2]
+  expect move_of(game, :ember) is none
+}
+
+test "a rival digs or lags, whichever is worth more" {
+  expect pipe_chosen(with_pipe_to_lag(:ember, [10, 11, 12], east: 3), :ember)
+    == pipe("D3-E3", :ember)
+
+  // Ember's wide pipe carries nine loads, and a trench to E3 would bring in 3 a round in tolls.
+  var game = Game.new(with_snaps(town_with([("D4", 3), ("D5", 3), ("C4", 3), ("E3", 1)]), [
+    6, 9, 10, 11, 12,
+  ]))
+  game.play_round([lowest_bid(pipe("D3-D4", :ember, :wide))])
+  game.play_round([lowest_bid(pipe("D4-D5", :you)), lowest_bid(pipe("C4-D4", :flint))])
+  game.play_round([])
+  expect shortlist(game, :ember, :eager).any(choice => choice.pipe == pipe("D3-E3", :ember))
+  expect move_of(game, :ember) == Move.lag(lag("D3-D4", :ember))
 }
 
 test "over a whole winter, every firm makes money and most houses get warm" {
   set_time_limit(120s)
   var game = Game.new(Town.generate(each(1..=3))), rng = random.new(1)
   while not game.is_over() {
-    bids = Firm.all.filter_map(firm => choose_bid(game, firm, edit rng))
+    moves = Firm.all.map(firm => choose_move(game, firm, edit rng))
+    (bids, lags) = (moves.filter_map(bid_in), moves.filter_map(lag_in))
     expect bids.all(bid => game.refusal(bid) is none)
-    game.play_round(bids)
+    expect lags.all(wanted => game.lag_refusal(wanted) is none)
+    game.play_round(bids, lags)
   }
 
   expect Firm.all.all(firm => game.coins(firm) > 2 * starting_coins)

@@ -4,7 +4,7 @@ import ./auction { Bid }
 import ./commands
 import ./dispatch { boiler_steam }
 import ./firms { Firm }
-import ./game { Game, LagRefusal, Move, Refusal, Round, round_count }
+import ./game { Game, LagRefusal, Move, Refusal, Round, bid_in, lag_in, round_count }
 import ./map
 import ./pipes { Gauge, Lag, Tariff, lagging_price }
 import ./reports
@@ -71,38 +71,26 @@ pub fn Session.respond(edit self, line: Str) -> Text {
   }
 }
 
-// One round was played. Each rival was asked for its bid in the game as it stood, and the auction
+// One round was played. Each rival was asked for its move in the game as it stood, and the round
 // had exactly what they and the player chose.
 spec fn is_next_round(earlier: Game, later: Game, yours: Move?) -> Bool {
   later.history.size == earlier.history.size + 1
     and later.history.last() is some(round)
     and has_made(:you, yours, round)
-    and has_heard(:ember, earlier, round.bids)
-    and has_heard(:flint, earlier, round.bids)
+    and has_heard(:ember, earlier, round)
+    and has_heard(:flint, earlier, round)
 }
 
-spec fn has_heard(rival: Firm, game: Game, bids: [Bid]) -> Bool {
-  any rivals.choose_bid(seen, firm, _) returned choice {
-    seen == game and firm == rival and bid_from(rival, bids) == choice
+spec fn has_heard(rival: Firm, game: Game, round: Round) -> Bool {
+  any rivals.choose_move(seen, firm, _) returned choice {
+    seen == game and firm == rival and has_made(rival, choice, round)
   }
 }
 
 // The round has this move from the firm, and no other.
 spec fn has_made(firm: Firm, move: Move?, round: Round) -> Bool {
-  bid_from(firm, round.bids) == bid_in(move)
+  round.bids.first_where(bid => bid.pipe.owner == firm) == bid_in(move)
     and round.lags.first_where(lag => lag.firm == firm) == lag_in(move)
-}
-
-fn bid_in(move: Move?) -> Bid? {
-  if move is some(:bid(bid)) { bid } else { none }
-}
-
-fn lag_in(move: Move?) -> Lag? {
-  if move is some(:lag(lag)) { lag } else { none }
-}
-
-spec fn bid_from(firm: Firm, bids: [Bid]) -> Bid? {
-  bids.first_where(bid => bid.pipe.owner == firm)
 }
 
 fn Session.play(edit self, yours: Move?) -> Text {
@@ -110,12 +98,10 @@ fn Session.play(edit self, yours: Move?) -> Text {
   proved require if yours is some(move) { @game.allows_move(:you, move) }
   claim is_next_round(old @game, @game, yours)
 
-  embers = rivals.choose_bid(@game, :ember, edit @rng)
-  flints = rivals.choose_bid(@game, :flint, edit @rng)
-  @game.play_round(
-    [bid_in(yours), embers, flints].filter_map(bid => bid),
-    [yours].filter_map(lag_in),
-  )
+  embers = rivals.choose_move(@game, :ember, edit @rng)
+  flints = rivals.choose_move(@game, :flint, edit @rng)
+  moves = [yours, embers, flints]
+  @game.play_round(moves.filter_map(bid_in), moves.filter_map(lag_in))
 
   report = "{reports.latest_round(@game)}\n\n{@drawn_map()}"
   if not @game.is_over() { return report }

@@ -1,21 +1,23 @@
 import ./helpers { pipe, town_with }
 
-test "each rival's choice reaches the auction in every round of a real game" {
+test "each rival's choice is played in every round of a real game" {
   set_time_limit(120s)
   town_number = 1
   var session = Session.new(town_number), rng = random.stream(town_number, 1)
   while not session.is_over() {
-    chosen =
-      [Firm.ember, :flint].filter_map(rival => { rivals.choose_bid(session.game, rival, edit rng) })
+    chosen = [Firm.ember, :flint].map(rival => rivals.choose_move(session.game, rival, edit rng))
 
     _ = session.respond("pass")
-    expect session.game.history.last()?.bids == chosen
+    expect session.game.history.last()?.bids == chosen.filter_map(bid_in)
+    expect session.game.history.last()?.lags == chosen.filter_map(lag_in)
   }
 
   // Rivals that never chose anything would pass the test above.
   for rival in [Firm.ember, :flint] {
     expect session.game.history.count(round => round.bids.any(bid => bid.pipe.owner == rival)) >= 6
   }
+
+  expect session.game.history.any(round => not round.lags.is_empty())
 }
 
 test "the rivals bid the same whatever the player bids, or asks first" {

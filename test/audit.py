@@ -29,7 +29,7 @@ class Screen:
         top = max(i for i, line in enumerate(lines) if line.split() == list("ABCDEFG")) + 1
         rows = [line[2:].ljust(77) for line in lines[top:top + 9]]
         self.tally = lines[top + 9]
-        self.sellers, self.frost, self.pipes = {}, {}, {}
+        self.sellers, self.frost, self.pipes, self.lagged = {}, {}, {}, set()
         for y in range(5):
             for x in range(7):
                 cell = rows[2 * y][11 * x:11 * x + 11]
@@ -40,13 +40,15 @@ class Screen:
                     self.read_street(((x, y), (x, y + 1)), rows[2 * y + 1][11 * x:11 * x + 11])
 
     def read_street(self, street, cell):
-        pipe = re.search(r"([YEF])(\d*)", cell)
+        pipe = re.search(r"([YEFyef])(\d*)", cell)
         if not pipe:
             self.frost[street] = int(cell.strip(" *.:") or 0)
             return
         gauge = "wide" if re.search("[═║]", cell) else "narrow"
         ends = street[::-1] if re.search("[←↑]", cell) else street
-        self.pipes[street] = (pipe[1], gauge, int(pipe[2] or 0), *ends)
+        self.pipes[street] = (pipe[1].upper(), gauge, int(pipe[2] or 0), *ends)
+        if pipe[1].islower():
+            self.lagged.add(street)
 
 
 def check_steam(screen):
@@ -61,16 +63,25 @@ def check_steam(screen):
 
 
 def check_frost(before, after, is_snap):
-    melts = {0: 1} if is_snap else {0: 2, 1: 1}
-    hot = [YARD] + [end for street, pipe in after.pipes.items() if pipe[2] for end in street]
+    full, weak = {0: 2, 1: 1}, {0: 1}
+    sources = [(YARD, weak if is_snap else full)] + [
+        (end, weak if is_snap or street in after.lagged else full)
+        for street, pipe in after.pipes.items() if pipe[2] for end in street
+    ]
     for street, frost in after.frost.items():
-        gap = min(abs(x - hx) + abs(y - hy) for x, y in street for hx, hy in hot)
-        assert frost == min(max(before.frost[street] - melts.get(gap, -1), 0), 4)
+        melted = max(
+            melts.get(abs(x - hx) + abs(y - hy), -1) for x, y in street for (hx, hy), melts in sources
+        )
+        assert frost == min(max(before.frost[street] - melted, 0), 4)
 
 
 def read_forecast(opening):
     listed = re.search(r"cold snaps in rounds ([34]), ([67]), (9|10), (11), (12)\.", opening)
     return list(map(int, listed.groups()))
+
+
+def read_lags(report):
+    return dict(re.findall(r"^(\w+) lagged (\S+) for 10\.$", report, re.M))
 
 
 def read_bids(report):
@@ -82,7 +93,7 @@ def read_bids(report):
         elif lost := re.search(rf"^{firm} bid (\d+) for (\S+),", report, re.M):
             bids[firm] = Bid(lost[2], int(lost[1]), gauge=None, has_won=False)
         else:
-            assert f"{firm} passed." in report
+            assert (f"{firm} passed." in report) != (firm in read_lags(report))
     return bids
 
 
@@ -100,19 +111,49 @@ def check_auction(bids, order, before, after, coins):
     assert pipes == {name(street): pipe[:2] for street, pipe in after.pipes.items()}
 
 
+def bare_pipes(screen, firm):
+    return [
+        name(street) for street, pipe in screen.pipes.items()
+        if pipe[0] == firm[0] and street not in screen.lagged
+    ]
+
+
+def check_lagging(lags, bids, before, after, coins):
+    for firm, street in lags.items():
+        assert street in bare_pipes(before, firm) and coins[firm] >= 10 and firm not in bids
+    assert set(map(name, after.lagged)) == set(map(name, before.lagged)) | set(lags.values())
+
+
+def check_tolls(accounts, screen, is_snap):
+    """Works out from each firm's figures how often its loads went through each kind of pipe."""
+    dear = screen.lagged if is_snap else set()  # These have a toll of 4, and cost 1 for pumping.
+    usual_pumping, passages = 3 if is_snap else 1, Counter()
+    for firm, (pumping, tolls_out, tolls_in) in accounts.items():
+        # Every load in the firm's pipes, apart from its own, has paid it a toll.
+        due = sum(
+            pipe[2] * (4 if street in dear else 3)
+            for street, pipe in screen.pipes.items() if pipe[0] == firm[0]
+        )
+        [(through_usual, through_dear)] = [
+            (usual, pumping - usual * usual_pumping)
+            for usual in range(pumping // usual_pumping + 1)
+            if 3 * usual + 4 * (pumping - usual * usual_pumping) == tolls_out + due - tolls_in
+        ]
+        passages.update(usual=through_usual, dear=through_dear)
+    assert passages["dear"] == sum(screen.pipes[street][2] for street in dear)
+    assert passages["usual"] + passages["dear"] == sum(pipe[2] for pipe in screen.pipes.values())
+    assert sum(paid - received for _, paid, received in accounts.values()) == 0
+
+
 def check_firm(firm, report, after, coins, spent, is_snap):
-    """Returns the firm's warm houses, its earnings, and the tolls that it received."""
+    """Returns the firm's warm houses, its earnings, and its pumping and tolls."""
     row = re.search(rf"^{firm}((?: +\d+){{7}})$", report, re.M)[1]
     warm, sales, pumping, tolls_out, tolls_in, earned, coins_now = map(int, row.split())
     assert warm == sum(sellers.count(firm[0]) for sellers in after.sellers.values()) <= 12
     assert sales == (20 if is_snap else 14) * warm
     assert earned == sales - pumping - tolls_out + tolls_in
     assert coins_now == coins - spent + earned
-
-    # Every load in the firm's pipes, apart from its own, has paid it a toll.
-    carried = sum(pipe[2] for pipe in after.pipes.values() if pipe[0] == firm[0])
-    assert tolls_in == 3 * (carried - (pumping // (3 if is_snap else 1) - tolls_out // 3))
-    return warm, earned, tolls_in
+    return warm, earned, (pumping, tolls_out, tolls_in)
 
 
 def check_ending(report, ledger, coins):
@@ -127,7 +168,7 @@ def check_ending(report, ledger, coins):
 
 
 def play(town):
-    """Bids at random, and counts the tolls that changed hands and each firm's bids."""
+    """Bids and lags at random, and counts the tolls that changed hands and each firm's bids."""
     dice = random.Random(town)
     program = subprocess.Popen(
         [os.environ["PROGRAM"], "--town", str(town)],
@@ -157,6 +198,10 @@ def play(town):
         price = PRICE[gauge] + dice.choice([0, 0, 15])
         street = name(dice.choice(thawed)) if thawed and price <= coins["You"] else None
         move = f"bid {street} {gauge} {price}" if street else "pass"
+        bare, lagged = bare_pipes(screen, "You"), None
+        if bare and coins["You"] >= 10 and dice.random() < 0.25:
+            street, lagged = None, dice.choice(bare)
+            move = f"lag {lagged}"
         print(move, file=program.stdin, flush=True)
 
         report = read_reply()
@@ -170,15 +215,23 @@ def play(town):
             assert bids.get("You") in (typed if street else [None])
             check_auction(bids, order, before, screen, coins)
             counts.update(bids.keys())
+            lags = read_lags(report)
+            assert lags.get("You") == lagged
+            check_lagging(lags, bids, before, screen, coins)
 
             ledger.append([])
+            accounts = {}
             for firm in FIRMS:
                 spent = bids[firm].price if firm in bids and bids[firm].has_won else 0
-                warm, earned, received = check_firm(firm, report, screen, coins[firm], spent, is_snap)
+                spent += 10 * (firm in lags)
+                warm, earned, accounts[firm] = check_firm(
+                    firm, report, screen, coins[firm], spent, is_snap
+                )
                 ledger[-1] += [warm, earned, spent]
                 coins[firm] += earned - spent
-                counts["tolls"] += received
-        except AssertionError:
+                counts["tolls"] += accounts[firm][2]
+            check_tolls(accounts, screen, is_snap)
+        except (AssertionError, ValueError):
             print(f"town {town}, after {move}:\n{report}")
             raise
 
