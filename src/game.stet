@@ -243,7 +243,18 @@ pub fn Game.play_round(edit self, bids: [Bid], lags: [Lag] = []) {
     purses[Int(winner.pipe.owner)] -= winner.price
   }
 
-  for lag in lags { purses[Int(lag.firm)] -= lagging_price }
+  for done, lag in lags {
+    invariant every firm: Firm {
+      purses[Int(firm)]
+          == @coins(firm) - spent_by(firm, winners) - spent_on_lagging(firm, lags[..done])
+        and purses[Int(firm)] >= 0
+    }
+
+    // This is the firm's only move, so it still has the coins that it had.
+    prove spent_by(lag.firm, winners) == 0 and spent_on_lagging(lag.firm, lags[..done]) == 0
+    purses[Int(lag.firm)] -= lagging_price
+  }
+
   for firm in Firm.all { purses[Int(firm)] += ledger.account(firm).earnings() }
 
   // Without this step, the claim about coins is proved only by the prover's longer search.

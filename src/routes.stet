@@ -36,7 +36,7 @@ pub type Route {
   pub readonly cost: Int,
 }
   claim is_walk(@hops, @start, @end)
-  claim @cost == walk_cost(@hops, @firm)
+  claim @cost == walk_cost(@hops, @firm) and @cost >= 0
   // A route never comes back to a junction, so it can't use a pipe twice.
   claim every j in 0..@hops.size {
     every i in 0..j { @hops[i].from != @hops[j].to and @hops[i].to != @hops[j].to }
@@ -79,6 +79,7 @@ pub fn cheapest_routes(firm: Firm, start: Junction, open: [Hop]) -> List<Route?>
     }
 
     if not has_changed { return best }
+    prove total_cost(best) >= 0
   }
 }
 
