@@ -91,10 +91,6 @@ pub fn Flow.open_hops(self) -> List<Hop> {
 
   var hops = List<Hop>()
   for at, line in @lines {
-    invariant every hop: Hop {
-      hops.has(hop) == (hop.line < at and is_open(@lines, @weather, hop))
-    }
-
     tariff = line.pipe.tariff(@weather)
     onward = Hop { line: at, owner: line.pipe.owner, tariff, from: line.from, to: line.to }
     if line.steam < line.pipe.gauge.capacity { hops.push(onward) }

@@ -264,8 +264,6 @@ pub fn Game.play_round(edit self, bids: [Bid], lags: [Lag] = []) {
         + income(firm, flow.loads, weather)
         - spent_by(firm, winners)
         - spent_on_lagging(firm, lags)
-  } by {
-    cases firm
   }
 
   proof tolls_cancel_out(flow.loads, weather)
