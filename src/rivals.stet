@@ -34,6 +34,9 @@ pub fn choose_move(game: Game, firm: Firm, edit rng: random.Rng) -> Move? {
   // as the player.
   claim if result is some(move) { game.allows_move(firm, move) }
 
+  // It lags nothing but the pipe that it expects more than the price back from.
+  claim if result is some(:lag(lag)) { best_lagging(game, firm, temper_of(firm))?.lag == lag }
+
   temper = temper_of(firm)
   choices = shortlist(game, firm, temper)
   if best_lagging(game, firm, temper) is some(best) {

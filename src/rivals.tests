@@ -89,6 +89,12 @@ test "only Flint resents what a trench gives its competitors" {
   }
 }
 
+test "only Flint resents what lagging gives its competitors" {
+  generous = LagEstimate { lag: lag("D3-E3", :ember), gain: 4, others_gain: 20 }
+  expect lagging_worth(generous, temper_of(:ember), 3) == 3 * 4 - 10
+  expect lagging_worth(generous, temper_of(:flint), 3) < 0
+}
+
 test "Flint bids more than Ember for a contested street" {
   game = Game.new(town_with([("E3", 3)]))
   var rng = random.new(1)

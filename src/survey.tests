@@ -99,9 +99,10 @@ test "houses are a lead only if they'd pay in some weather that's still to come"
   // costs 21, which is more than a house pays.
   laid = ["C3-D3", "B3-C3", "A3-B3"].map(name => pipe(name, :flint))
   town = town_with([("A3", 1), ("A2", 2)])
-  has_lead = each(true, false)
-  game =
-    Game.new(with_snaps(town, if has_lead { [1] } else { List.filled_by(11, later => later + 2) }))
+
+  // A2-A3 can be dug from round 3, so mild weather before that is no use.
+  (first_snap, has_lead) = each((2, false), (3, false), (4, true))
+  game = Game.new(with_snaps(town, List.filled_by(13 - first_snap, later => first_snap + later)))
   expect leads(game, outlook(game, laid), :you).any(lead => lead.junction == at("A2")) == has_lead
 }
 
