@@ -47,16 +47,18 @@
   trench opens up. Flint resents its competitors' gains, and bids higher for a contested street.
 - A rival digs only if it expects more than the list price back, and lags only if it expects more
   than 10 coins back for itself. It does whichever it rates higher, and digs if they're equal.
+  Flint's resentment counts in lagging too. A rival ignores the thaw that lagging would cost.
 - A rival works out a gain for each kind of weather, and adds those up by the forecast. It takes
   this round's order to hold until spring, though the rotating order changes the gain.
-- A survey supposes that nobody else digs. It lists only trenches that you can afford and that would
-  earn something now or lead to houses, and a wide pipe only where its row would show other
-  figures than the narrow one's.
+- A survey supposes that nobody else digs or lags. It lists only trenches that you can afford and
+  that would earn something now or lead to houses, and a wide pipe only where its row would show
+  other figures than the narrow one's.
 - A survey looks at the next four rounds, with the forecast's weather and this round's order, and
   counts a street that could be dug in any of them. From round 9 on, it counts nothing that would
   thaw too late to be dug, so in round 12 it shows only earnings.
 - A trench opens the way to houses only if they could be warmed at a profit in some weather that's
-  still to come once their street has thawed.
+  still to come once their street has thawed. It shows the most that could be warmed in any such
+  weather.
 - A survey lists each pipe that you could lag now and that would then earn you more if this round
   were a snap. Pipes that gain the same are in the order in which they were laid.
 - A survey's traffic is a guess: half of the cold houses that lie straight on from the yard, up to

@@ -3,6 +3,7 @@
 A pipe-laying contest in a frozen town, played a line at a time in a terminal that shows UTF-8. You
 and two computer firms, Ember and Flint, have 12 rounds and 60 coins each. The richest firm wins.
 You can dig only in thawed ground, and the heat from your pipes thaws it for your rivals too.
+Five rounds are cold snaps, which you can prepare for by lagging your pipes.
 
     stet build
     tmp/main             # a random town
@@ -13,6 +14,7 @@ In town 1, type `survey`, and then `bid D3 D4 wide 45`. This is part of what you
     You laid a wide pipe in D3-D4 for 45.
     Ember laid a wide pipe in D2-D3 for 60.
     Flint laid a wide pipe in D3-E3 for 35.
+    The round was mild.
 
            Warm houses  Sales  Pumping  Tolls out  Tolls in  Earned  Coins
     You              2     28        2          0         0      26     41
@@ -27,18 +29,33 @@ In town 1, type `survey`, and then `bid D3 D4 wide 45`. This is part of what you
 
 `[###]` is the yard with all three boilers. `o` is a cold house, and a letter is a house that firm
 warms. Dots are thawed streets, and `*3` is three layers of frost. `║Y2↓` is your wide pipe, with two
-loads going south. The commands are `bid`, `pass`, `survey`, `map`, `ledger`, `help` and `quit`, or
-their first letters.
+loads going south, and `║y2↓` is the same pipe once it's lagged. The commands are `bid`, `pass`,
+`survey`, `forecast`, `map`, `ledger`, `help` and `quit`, or their first letters, and `lag`.
 
 ## A round
+The forecast lists the cold snaps: round 3 or 4, 6 or 7, 9 or 10, and 11 and 12. The rest are mild.
+
 1. **Bids.** Each firm may make a sealed bid for any one thawed, empty street. The highest bidder
    pays its bid and owns the pipe. A narrow pipe costs at least 20 and carries 5 loads, and a wide
-   one costs at least 35 and carries 12.
+   one costs at least 35 and carries 12. Every pipe is laid bare. In place of a bid, a firm may lag
+   one of its own pipes for 10, as in `lag D3 D4`. That works in the same round, and lasts for good.
 2. **Steam.** Each boiler makes 12 loads. The firms take turns to send one to a cold house, each by
-   its cheapest open path, for as long as that makes a profit. The house pays 14. Each pipe on the
-   way costs 1 for pumping, and a borrowed pipe also costs a toll of 3, which goes to its owner.
-3. **Thaw.** Streets that meet the yard or a pipe with steam in it lose two layers of frost, and
-   those one street further lose one. All others gain a layer, up to four.
+   its cheapest open path, for as long as that makes a profit. Each pipe on the way costs something
+   for pumping, and a borrowed pipe also costs a toll, which goes to its owner.
+
+   | | A house pays | Pumping | Toll |
+   |-|-|-|-|
+   | Mild, any pipe | 14 | 1 | 3 |
+   | Snap, bare pipe | 20 | 3 | 3 |
+   | Snap, lagged pipe | 20 | 1 | 4 |
+
+3. **Thaw.** In a mild round, streets that meet the yard or a bare pipe with steam in it lose two
+   layers of frost, and those one street further lose one. A lagged pipe with steam in it melts only
+   one layer, in the streets that meet it. In a snap, the yard and all pipes are that weak. A street
+   takes the strongest heat that reaches it. If none does, it gains a layer, up to four.
+
+`survey` shows what each trench would earn in this round, and what it would open up, going by the
+forecast. Under that, it shows what lagging each of your pipes would earn if this round were a snap.
 
 ## What's proved
 - No pipe carries more than its capacity.
@@ -46,14 +63,21 @@ their first letters.
   out by pipe or into houses.
 - Each load pays one toll for each pipe that it borrows, out of its firm's coins and into those of
   that pipe's owner. A firm starts with 60 coins, and they change by exactly its fares, pumping,
-  tolls and winning bids. Tolls never change the three firms' total.
+  tolls, winning bids and lagging. Tolls never change the three firms' total.
+- A pipe is lagged only by its owner, only once, for 10 coins that it has, and never in a round in
+  which that firm bids. New pipes are bare, and a lagged one stays lagged. Your lagging is refused
+  only if the street has no bare pipe of yours, or you have under 10 coins.
+- A round is a snap just when the town's forecast says so, and its fares, pumping, tolls and thaw
+  are those of that weather.
 - Every bid that a rival makes, and every bid of yours that's accepted, is for a thawed, empty
   street, covers the pipe's price, and is within the bidder's coins. No street gets two pipes,
   and nobody goes into debt.
 - The survey that a rival chooses from covers every pipe that it could legally lay and afford. Its
-  shortlist has only trenches that it rates above their list price. The rating is only tested.
-- A pass or a legal bid plays exactly one round, and any other line leaves the game as it was. In
-  that round each rival is asked for its bid, and the auction gets just what they and you chose.
+  shortlist has only trenches that it rates above their list price. The survey also covers every
+  pipe that it could lag, and the one that it picks is estimated to bring it more than 10 coins over
+  the snaps that are left. The ratings, the estimates and the count of snaps are only tested.
+- A pass, a legal bid or a legal lag plays exactly one round, and any other line leaves the game as
+  it was. In that round each rival is asked for its move, and just what they and you chose is played.
 - Every street that gets a bid goes to its highest bidder, and a tie to the firm that's earlier in
   the order, which rotates each round. The leaders are the firms with the most coins.
 - Each load takes a path that was the cheapest open to its firm when it was sent. A pipe is open if
@@ -67,7 +91,7 @@ their first letters.
 - They cover the game's state, from a command that has been read to the end of its round.
 - They take the prices, capacities and other numbers from the code's own constants.
 - Once its bids are in, a round is proved to end, but not that its sums of coins can't overflow.
-  Choosing the rivals' bids and printing aren't proved to end or never to crash. The other rules are
+  Choosing the rivals' moves and printing aren't proved to end or never to crash. The other rules are
   proved for the rounds that do finish, and any arithmetic or index that isn't proved safe is
   checked at run time.
 - They suppose that memory doesn't run out, and rely on the claims of Stet's own libraries.
@@ -75,7 +99,10 @@ their first letters.
 ## What's only tested
 - That the firms take turns at sending steam, and which of two equally cheap houses comes first.
 - That the numbers are the ones given above, the frost at the start, and that there are 12 rounds.
-- The figures in a survey, the rivals' tempers, and that rivals choose to bid at all, and sensibly.
-- Making towns, reading commands, and all that's printed. test/audit.py plays 20 whole games against
-  the built program, and checks capacity, junctions, tolls, auctions, frost, the ledger and the
-  winner from the printed text, and that each rival bids in at least half of the rounds.
+- The figures in a survey, the rivals' tempers, and that rivals choose to bid or lag at all, and
+  sensibly. test/rivals.py passes through 50 games, and checks that the rivals lag in most of them
+  and that 24 or more houses end up warm on average.
+- Making towns and giving them forecasts, reading commands, and all that's printed. test/audit.py
+  plays 20 whole games against the built program, and checks capacity, junctions, tolls, auctions,
+  lagging, the weather, frost, the ledger and the winner from the printed text, and that each rival
+  bids in at least half of the rounds.

@@ -70,7 +70,8 @@ def check_frost(before, after, is_snap):
     ]
     for street, frost in after.frost.items():
         melted = max(
-            melts.get(abs(x - hx) + abs(y - hy), -1) for x, y in street for (hx, hy), melts in sources
+            melts.get(abs(x - hx) + abs(y - hy), -1)
+            for x, y in street for (hx, hy), melts in sources
         )
         assert frost == min(max(before.frost[street] - melted, 0), 4)
 
