@@ -1,9 +1,11 @@
 # Notes
 
 ## Open questions about the spec
-- **Does a survey's look ahead follow the forecast in the steam, as well as in the thaw?** Here it
-  does: a pipe that a snap's prices would leave idle thaws nothing in that snap. It could keep this
-  round's steam instead.
+- **What if a rival wins the street of your second choice in the same round?** Here the rival keeps
+  it, since no pipe may lie on another (rule 5). You lay nothing and pay nothing, and the report
+  says who took it. A second choice could instead compete for its street, as a bid at list price.
+- **Is it a mistake to name the bid's own street as the second choice?** Here it's accepted, though
+  it can never be dug: if the bid loses, a rival has that street. It could be refused instead.
 
 ## Rules that must always hold
 1. No pipe carries more than its capacity.
@@ -16,10 +18,14 @@
 8. A pipe is lagged only by its owner, only once, for 10 coins that it has, and never in a round in
    which that firm bids.
 9. The forecast always comes true, in the prices and in the thaw.
+10. You lay at most one pipe a round, and pay only for the one that you lay.
+11. Your second choice is dug only when your bid has lost.
 
 ## Other rules that a player would notice
 - The firm with the most coins when winter ends wins. Warm houses count only through what they pay.
-- A bid is a sealed offer for one street, one per firm per round. The losers pay nothing.
+- A bid is a sealed offer for one street, one per firm per round. A lost bid costs nothing.
+- A line with a second choice is read for mistakes first. Then each choice is checked as a bid, the
+  first one first, against the town and your coins as they are before the round.
 - All three boilers share one yard in the middle of town.
 - A trench needn't touch the digger's own pipes. Thawed ground is open to everybody.
 - Each load takes its own firm's cheapest open path. Earlier loads aren't moved to make room, even
@@ -35,7 +41,8 @@
   frost. A refusal gives the first reason of these: no pipe, another firm's, already lagged, too
   few coins.
 - The order of the firms rotates each round, starting with you. It settles tied bids, and says who
-  sends steam first. A firm that loses its bid digs nothing that round.
+  sends steam first. A firm that loses its bid digs nothing that round, apart from your second
+  choice.
 - A pipe works in the round that it's laid. It can't be widened, sold or removed, and frost doesn't
   harm it.
 - Steam goes one way through a pipe in a round, which is the way that the first load went.
@@ -56,6 +63,8 @@
 - A survey looks at the next four rounds, with the forecast's weather and this round's order, and
   counts a street that could be dug in any of them. From round 9 on, it counts nothing that would
   thaw too late to be dug, so in round 12 it shows only earnings.
+- A survey's look ahead follows the forecast in the steam as well as in the thaw, so a pipe that a
+  snap's prices would leave idle thaws nothing in that snap.
 - A trench opens the way to houses only if they could be warmed at a profit in some weather that's
   still to come once their street has thawed. It shows the most that could be warmed in any such
   weather.
