@@ -28,7 +28,9 @@ pub fn lag_in(move: Move?) -> Lag? {
 pub data Round {
   weather: Weather,
   bids: List<Bid>,
+  second_choice: Bid?,  // This is the one that the player named, whether or not it was dug.
   winners: List<Bid>,
+  laid: List<Bid>,  // These are the winners, and then the second choice if it was dug.
   lags: List<Lag>,
   ledger: Ledger,
 }
@@ -147,6 +149,12 @@ pub spec fn Game.allows_move(self, firm: Firm, move: Move) -> Bool {
   }
 }
 
+// A second choice is the player's, at its list price, and would be a legal bid by itself.
+pub spec fn Game.allows_second_choice(self, second_choice: Bid?) -> Bool {
+  second = second_choice else return true
+  second.pipe.owner == :you and second.price == second.pipe.gauge.price and @allows(second)
+}
+
 // A firm that lags a pipe neither bids nor lags another.
 spec fn is_sole_move(lags: [Lag], bids: [Bid]) -> Bool {
   every j, lag in lags {
@@ -159,30 +167,33 @@ spec fn spent_on_lagging(firm: Firm, lags: [Lag]) -> Int {
   lags.sum(lag => if lag.firm == firm { 10 } else { 0 })
 }
 
-spec fn spent_by(firm: Firm, winners: [Bid]) -> Int {
-  winners.sum(bid => if bid.pipe.owner == firm { bid.price } else { 0 })
+spec fn spent_by(firm: Firm, laid: [Bid]) -> Int {
+  laid.sum(bid => if bid.pipe.owner == firm { bid.price } else { 0 })
 }
 
 spec fn Game.all_coins(self) -> Int { @coins(:you) + @coins(:ember) + @coins(:flint) }
 
-// Pipes are lagged, the winners dig, the steam flows, the firms are paid, and then the ground thaws
-// or freezes.
-pub fn Game.play_round(edit self, bids: [Bid], lags: [Lag] = []) {
+// Pipes are lagged, the winners dig, the player's second choice may be dug, the steam flows, the
+// firms are paid, and then the ground thaws or freezes.
+pub fn Game.play_round(edit self, bids: [Bid], lags: [Lag] = [], second_choice: Bid? = none) {
   proved require not @is_over() and is_one_per_firm(bids)
   proved require every bid in bids { @allows(bid) }
   proved require is_sole_move(lags, bids) and every lag in lags { @allows_lag(lag) }
+  proved require @allows_second_choice(second_choice)
+  proved require second_choice is none or any bid in bids { bid.pipe.owner == :you }
   claim terminates
   claim @history.size == old @history.size + 1 and (old @history).is_prefix_of(@history)
 
   // Every bid goes into the auction, and every move into the record.
   claim @history.last() is some(round)
     and round.bids == bids
+    and round.second_choice == second_choice
     and round.lags == lags
     and round.winners == auction.winners(bids, (old self).order())
 
   claim @history.last() is some(round)
     and (every winner in round.winners { bids.has(winner) })
-    and @pipes == after_lagging(old @pipes, lags) + round.winners.map(winner => winner.pipe)
+    and @pipes == after_lagging(old @pipes, lags) + round.laid.map(bid => bid.pipe)
 
   // A pipe stays as it was, unless its own firm lags it. That lasts for good, and new pipes are
   // bare.
@@ -195,13 +206,13 @@ pub fn Game.play_round(edit self, bids: [Bid], lags: [Lag] = []) {
 
   claim every pipe in @pipes[(old @pipes).size..] { not pipe.is_lagged }
 
-  // A firm's coins change by what the steam earned it, tolls included, by its lagging, and by a bid
-  // only if that won.
+  // A firm's coins change by what the steam earned it, tolls included, by its lagging, and by the
+  // price of a pipe only if it laid that pipe.
   claim @history.last() is some(round) and every firm: Firm {
     @coins(firm)
       == (old self).coins(firm)
         + income(firm, @flow.loads, round.weather)
-        - spent_by(firm, round.winners)
+        - spent_by(firm, round.laid)
         - spent_on_lagging(firm, lags)
   }
 
@@ -210,7 +221,7 @@ pub fn Game.play_round(edit self, bids: [Bid], lags: [Lag] = []) {
     and @all_coins()
       == (old self).all_coins()
         + trade(@flow.loads, round.weather)
-        - round.winners.sum(winner => winner.price)
+        - round.laid.sum(bid => bid.price)
         - 10 * lags.size
 
   // The round's ledger tells the same story.
@@ -230,28 +241,29 @@ pub fn Game.play_round(edit self, bids: [Bid], lags: [Lag] = []) {
   order = @order()
   weather = @weather()
   winners = auction.winners(bids, order)
-  pipes = after_lagging(@pipes, lags) + winners.map(winner => winner.pipe)
+  laid = auction.with_second_choice(winners, second_choice)
+  pipes = after_lagging(@pipes, lags) + laid.map(bid => bid.pipe)
   flow = dispatch.route_steam(@town, pipes, order, weather)
   ledger = Ledger.of(flow)
 
   var purses = @purses
-  for done, winner in winners {
+  for done, bid in laid {
     invariant every firm: Firm {
-      purses[Int(firm)] == @coins(firm) - spent_by(firm, winners[..done]) and purses[Int(firm)] >= 0
+      purses[Int(firm)] == @coins(firm) - spent_by(firm, laid[..done]) and purses[Int(firm)] >= 0
     }
 
-    purses[Int(winner.pipe.owner)] -= winner.price
+    purses[Int(bid.pipe.owner)] -= bid.price
   }
 
   for done, lag in lags {
     invariant every firm: Firm {
       purses[Int(firm)]
-          == @coins(firm) - spent_by(firm, winners) - spent_on_lagging(firm, lags[..done])
+          == @coins(firm) - spent_by(firm, laid) - spent_on_lagging(firm, lags[..done])
         and purses[Int(firm)] >= 0
     }
 
     // This is the firm's only move, so it still has the coins that it had.
-    prove spent_by(lag.firm, winners) == 0 and spent_on_lagging(lag.firm, lags[..done]) == 0
+    prove spent_by(lag.firm, laid) == 0 and spent_on_lagging(lag.firm, lags[..done]) == 0
     purses[Int(lag.firm)] -= lagging_price
   }
 
@@ -262,17 +274,17 @@ pub fn Game.play_round(edit self, bids: [Bid], lags: [Lag] = []) {
     purses[Int(firm)]
       == @coins(firm)
         + income(firm, flow.loads, weather)
-        - spent_by(firm, winners)
+        - spent_by(firm, laid)
         - spent_on_lagging(firm, lags)
   }
 
   proof tolls_cancel_out(flow.loads, weather)
-  prove spent_by(:you, winners) + spent_by(:ember, winners) + spent_by(:flint, winners)
-    == winners.sum(winner => winner.price)
+  prove spent_by(:you, laid) + spent_by(:ember, laid) + spent_by(:flint, laid)
+    == laid.sum(bid => bid.price)
 
   @purses = purses
   @ground = @ground.after(flow)
   @pipes = pipes
   @flow = flow
-  @history.push(Round { weather, bids, winners, lags, ledger })
+  @history.push(Round { weather, bids, second_choice, winners, laid, lags, ledger })
 }

@@ -82,3 +82,32 @@ test "firms can lag and dig in one round, and a wide, idle pipe under frost can 
   expect game.pipes.map(laid => laid.is_lagged) == [true, true, false]
   expect Firm.all.map(firm => game.coins(firm)) == [15, 30, 40]
 }
+
+test "a lost bid's second choice is laid last, at its price, and works at once" {
+  var game = Game.new(town_with([("D4", 1)]))
+  bids = [bid("C3-D3", :you, 45), bid("C3-D3", :ember, 46), bid("D3-E3", :flint, 20)]
+  game.play_round(bids, second_choice: bid("D3-D4", :you, 35, :wide))
+
+  expect game.pipes == [pipe("C3-D3", :ember), pipe("D3-E3", :flint), pipe("D3-D4", :you, :wide)]
+  expect Firm.all.map(firm => game.coins(firm)) == [60 - 35 + 13, 60 - 46, 60 - 20]
+  expect game.ground.is_thawed(street("D4-D5"))
+}
+
+test "a second choice is dug just when the bid loses and no rival wins its street" {
+  var game = Game.new(town_with([]))
+  for _ in 0..each(0, 1) { game.play_round([]) }  // You win ties in round 1, and lose them in 2.
+  offer = each(20, 21, 22)
+  second = each("C3-D3", "D3-E3", "D3-D4")
+  has_won = offer == 22 or (offer == 21 and game.round() == 1)
+  bids = [bid("C3-D3", :you, offer), bid("C3-D3", :ember, 21), bid("D3-E3", :flint, 20)]
+  game.play_round(bids, second_choice: bid(second, :you, 35, :wide))
+
+  (embers, flints) = (pipe("C3-D3", :ember), pipe("D3-E3", :flint))
+  if has_won {
+    expect game.pipes == [pipe("C3-D3", :you), flints] and game.coins(:you) == 60 - offer
+  } else if second == "D3-D4" {
+    expect game.pipes == [embers, flints, pipe(second, :you, :wide)] and game.coins(:you) == 25
+  } else {
+    expect game.pipes == [embers, flints] and game.coins(:you) == 60
+  }
+}
