@@ -1,5 +1,6 @@
 // The tables and sentences that tell the player how things stand.
 import unicode { Align }
+import ./auction { Bid }
 import ./firms { Firm }
 import ./game { Game, Round }
 import ./grid { junction_name }
@@ -44,12 +45,28 @@ fn move_outcome(round: Round, firm: Firm) -> Text {
   street = bid.pipe.street
   winner = round.winners.first_where(winner => winner.pipe.street == street)
     else panic("every street that gets a bid has a winner")
-  if winner == bid {
-    return "{firm.title} laid a {bid.pipe.gauge.name} pipe in {street} for {bid.price}."
-  }
+  if winner == bid { return "{describe_laying(bid)}." }
 
   reason = if winner.price == bid.price { "lost the tie" } else { "lost" }
-  "{firm.title} bid {bid.price} for {street}, and {reason}."
+  loss = "{firm.title} bid {bid.price} for {street}, and {reason}."
+  if round.second_choice is some(second) and second.pipe.owner == firm {
+    return "{loss}\n{second_choice_outcome(round, second)}"
+  }
+
+  loss
+}
+
+fn second_choice_outcome(round: Round, second: Bid) -> Text {
+  street = second.pipe.street
+  laid = round.laid.first_where(bid => bid.pipe.street == street)
+    else panic("a lost bid's second choice is dug unless a rival won its street")
+  if laid == second { return "{describe_laying(second)}, as your second choice." }
+  "Your second choice, {street}, went to {laid.pipe.owner.title}."
+}
+
+fn describe_laying(bid: Bid) -> Text {
+  pipe = bid.pipe
+  "{pipe.owner.title} laid a {pipe.gauge.name} pipe in {pipe.street} for {bid.price}"
 }
 
 // Each firm's warm houses, earnings and spending in every round so far.
@@ -74,7 +91,7 @@ pub fn ledger(game: Game) -> Text {
 }
 
 fn spent(round: Round, firm: Firm) -> Int {
-  round.winners.filter(bid => bid.pipe.owner == firm).sum(bid => bid.price)
+  round.laid.filter(bid => bid.pipe.owner == firm).sum(bid => bid.price)
     + lagging_price * round.lags.count(lag => lag.firm == firm)
 }
 

@@ -31,6 +31,50 @@ test "a lost tie is called one" {
   expect latest_round(game).contains("Flint bid 20 for C3-D3, and lost the tie.")
 }
 
+// Ember bids 25 for C3-D3, as Flint does, and has precedence over Flint.
+fn after_second_choice(offer: Int, second: Str) -> Game {
+  var game = Game.new(town_with([]))
+  bids = [(Firm.you, offer), (:ember, 25), (:flint, 25)].map(((firm, price)) => Bid {
+    pipe: pipe("C3-D3", firm),
+    price,
+  })
+
+  game.play_round(bids, second_choice: survey.lowest_bid(pipe(second, :you, :wide)))
+  game
+}
+
+test "the report says what came of a lost bid's second choice, and the ledger what it cost" {
+  (offer, second, outcome, cost) = each(
+    (
+      22,
+      "D3-D4",
+      "You bid 22 for C3-D3, and lost.\n"
+        + "You laid a wide pipe in D3-D4 for 35, as your second choice.\n"
+        + "Ember laid a narrow pipe in C3-D3 for 25.\n",
+      "35",
+    ),
+    (
+      22,
+      "C3-D3",
+      "You bid 22 for C3-D3, and lost.\n"
+        + "Your second choice, C3-D3, went to Ember.\n"
+        + "Ember laid a narrow pipe in C3-D3 for 25.\n",
+      "0",
+    ),
+    (
+      26,
+      "D3-D4",
+      "You laid a narrow pipe in C3-D3 for 26.\n" + "Ember bid 25 for C3-D3, and lost.\n",
+      "26",
+    ),
+  )
+
+  game = after_second_choice(offer, second)
+  flints = if offer > 25 { "lost" } else { "lost the tie" }
+  expect latest_round(game).starts_with("{outcome}Flint bid 25 for C3-D3, and {flints}.\nThe round")
+  expect ledger(game).lines()[2].words().list()[..4] == ["1", "0", "0", cost]
+}
+
 test "the ledger adds up the rounds" {
   var game = after_one_round([("C3-D3", :ember, 25)])
   game.play_round([Bid { pipe: pipe("D3-E3", :flint), price: 20 }])
