@@ -2,10 +2,11 @@ import ./helpers { lag, pipe }
 
 test "a bid is for a narrow pipe at its price, unless it says otherwise" {
   expect parse(each("bid D3 E3", "b e3-d3", "  BID  d3\te3 narrow "))
-    == :bid(Bid { pipe: pipe("D3-E3", :you), price: 20 })
-  expect parse("bid D3 E3 26") == :bid(Bid { pipe: pipe("D3-E3", :you), price: 26 })
-  expect parse("bid D3-D4 wide") == :bid(Bid { pipe: pipe("D3-D4", :you, :wide), price: 35 })
-  expect parse("bid D3 D4 wide 41") == :bid(Bid { pipe: pipe("D3-D4", :you, :wide), price: 41 })
+    == :bid(Bid { pipe: pipe("D3-E3", :you), price: 20 }, none)
+  expect parse("bid D3 E3 26") == :bid(Bid { pipe: pipe("D3-E3", :you), price: 26 }, none)
+  expect parse("bid D3-D4 wide") == :bid(Bid { pipe: pipe("D3-D4", :you, :wide), price: 35 }, none)
+  expect parse("bid D3 D4 wide 41")
+    == :bid(Bid { pipe: pipe("D3-D4", :you, :wide), price: 41 }, none)
 }
 
 test "a faulty bid says what's wrong" {
@@ -13,6 +14,26 @@ test "a faulty bid says what's wrong" {
   expect parse("bid D3 E3 99999999999999999999") fails :bad_bid
   expect parse(each("bid D3 H3", "bid D3-", "bid é D3")) fails :no_junction
   expect parse(each("bid D3 D3", "bid D3 E4", "bid G1 A2")) fails :no_street
+}
+
+test "a second choice is narrow unless it says otherwise, and costs its list price" {
+  expect parse(each("bid D2 D3 wide 40 or D3 D4", "B d3-d2 WIDE 40 OR d4-d3 narrow")) == :bid(
+    Bid { pipe: pipe("D2-D3", :you, :wide), price: 40 },
+    Bid { pipe: pipe("D3-D4", :you), price: 20 },
+  )
+  expect parse("bid D2-D3 or D3-D4 wide") == :bid(
+    Bid { pipe: pipe("D2-D3", :you), price: 20 },
+    Bid { pipe: pipe("D3-D4", :you, :wide), price: 35 },
+  )
+}
+
+test "a second choice is one street, with no offer, and only a bid has one" {
+  second = each("", "C3", "C3 D3 20", "C3-D3 wide 35", "C3 D3 or D3 E3", "C3 D3 or", "C3 D3 big")
+  expect parse("bid D3 D4 or {second}") fails :bad_second
+  expect parse("bid D3 D4 or C3 H3") fails :no_junction
+  expect parse("bid D3 D4 or C3 E3") fails :no_street
+  expect parse(each("bid or C3 D3", "bid D3 or C3 D3", "bid D3 D4 lots or C3 E3")) fails :bad_bid
+  expect parse("lag D3 D4 or C3 D3") fails :bad_lag
 }
 
 test "a lag names a street, and nothing else" {
@@ -32,5 +53,9 @@ test "each other command has a word and a letter" {
 }
 
 test "no line makes the parser panic" (line: Text) {
-  _ = parse(each("", "bid ", "bid d3 e3 ", "lag ", "lag d3 ") + line) catch _ { :help }
+  _ = parse(
+    each("", "bid ", "bid d3 e3 ", "bid d3 e3 or ", "bid d3 e3 or d3 d4 ", "lag ", "lag d3 ") + line
+  ) catch _ {
+    :help
+  }
 }

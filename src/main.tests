@@ -30,6 +30,8 @@ test "the help gives the README's prices" with scenarios {
     output = played("")
     for sentence in [
       "A narrow pipe costs 20 and carries 5 loads. A wide one costs 35 and carries 12.",
+      "If your bid loses, you lay that at its list price",
+      "bid D3 E3 or D3 D4",
       "send their 12 loads of steam",
       "A house pays 14 for one load.",
       "costs 1 for pumping, and a borrowed one also earns its owner a toll of 3.",

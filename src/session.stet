@@ -36,12 +36,14 @@ pub fn Session.respond(edit self, line: Str) -> Text {
   require not @is_over()
 
   // A pass, a legal bid or a legal lag plays one round, and any other line leaves the game as it
-  // was.
+  // was. With a second choice, each of the two has to be legal by itself.
   claim if commands.parse(line) returns command {
     match command {
-      :pass => is_next_round(old @game, @game, none)
-      :bid(bid) if (old @game).allows(bid) => is_next_round(old @game, @game, Move.bid(bid))
-      :lag(lag) if (old @game).allows_lag(lag) => is_next_round(old @game, @game, Move.lag(lag))
+      :pass => is_next_round(old @game, @game, none, none)
+      :bid(bid, second) if (old @game).allows(bid) and (old @game).allows_second_choice(second) =>
+        is_next_round(old @game, @game, Move.bid(bid), second)
+      :lag(lag) if (old @game).allows_lag(lag) =>
+        is_next_round(old @game, @game, Move.lag(lag), none)
       else => @game == old @game
     }
   } else {
@@ -50,9 +52,13 @@ pub fn Session.respond(edit self, line: Str) -> Text {
 
   command = commands.parse(line) catch mistake { return mistake.message }
   match command {
-    :bid(bid) => {
+    :bid(bid, second_choice) => {
       if @game.refusal(bid) is some(refusal) { return explain(refusal, bid, @game) }
-      @play(Move.bid(bid))
+      if second_choice is some(second) and @game.refusal(second) is some(refusal) {
+        return explain(refusal, second, @game)
+      }
+
+      @play(Move.bid(bid), second_choice)
     }
     :lag(lag) => {
       if @game.lag_refusal(lag) is some(refusal) { return explain_lag(refusal, lag, @game) }
@@ -73,10 +79,11 @@ pub fn Session.respond(edit self, line: Str) -> Text {
 
 // One round was played. Each rival was asked for its move in the game as it stood, and the round
 // had exactly what they and the player chose.
-spec fn is_next_round(earlier: Game, later: Game, yours: Move?) -> Bool {
+spec fn is_next_round(earlier: Game, later: Game, yours: Move?, second_choice: Bid?) -> Bool {
   later.history.size == earlier.history.size + 1
     and later.history.last() is some(round)
     and has_made(:you, yours, round)
+    and round.second_choice == second_choice
     and has_heard(:ember, earlier, round)
     and has_heard(:flint, earlier, round)
 }
@@ -93,15 +100,17 @@ spec fn has_made(firm: Firm, move: Move?, round: Round) -> Bool {
     and round.lags.first_where(lag => lag.firm == firm) == lag_in(move)
 }
 
-fn Session.play(edit self, yours: Move?) -> Text {
+fn Session.play(edit self, yours: Move?, second_choice: Bid? = none) -> Text {
   proved require not @game.is_over()
   proved require if yours is some(move) { @game.allows_move(:you, move) }
-  claim is_next_round(old @game, @game, yours)
+  proved require @game.allows_second_choice(second_choice)
+  proved require second_choice is none or yours is some(:bid(_))
+  claim is_next_round(old @game, @game, yours, second_choice)
 
   embers = rivals.choose_move(@game, :ember, edit @rng)
   flints = rivals.choose_move(@game, :flint, edit @rng)
   moves = [yours, embers, flints]
-  @game.play_round(moves.filter_map(bid_in), moves.filter_map(lag_in))
+  @game.play_round(moves.filter_map(bid_in), moves.filter_map(lag_in), second_choice)
 
   report = "{reports.latest_round(@game)}\n\n{@drawn_map()}"
   if not @game.is_over() { return report }
@@ -146,6 +155,10 @@ fn help() -> Text {
     bid lays its pipe there, and a tie goes to whoever is earlier in the order.
     A narrow pipe costs {narrow.price} and carries {narrow.capacity} loads. A wide one costs {wide.price} and carries {wide.capacity}.
 
+    You may end a bid with "or" and a second choice, which takes a size but no offer.
+    If your bid loses, you lay that at its list price, unless a rival has just won
+    its street. You need the coins for each choice, but not for both together.
+
     Then the firms take turns to send their {boiler_steam} loads of steam from the yard, by
     their cheapest paths. A house pays {Weather.mild.fare} for one load. Each pipe on the way
     costs {mild.pumping} for pumping, and a borrowed one also earns its owner a toll of {mild.toll}.
@@ -160,6 +173,7 @@ fn help() -> Text {
 
       bid D3 E3            bid the price of a narrow pipe for that street
       bid D3 E3 wide 40    choose the size, the offer or both
+      bid D3 E3 or D3 D4   name a second choice, to dig if the bid loses
       lag D3 D4            lag your pipe in that street
       pass                 dig nothing this round
       survey               see what each trench would earn and open up, and what to lag
