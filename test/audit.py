@@ -8,6 +8,7 @@ import random
 import re
 import subprocess
 from collections import Counter, namedtuple
+from itertools import product
 
 FIRMS = ["You", "Ember", "Flint"]
 YARD = (3, 2)
@@ -98,7 +99,23 @@ def read_bids(report):
     return bids
 
 
-def check_auction(bids, order, before, after, coins):
+def check_second_choice(second, bids, report):
+    """Returns the second choice if it had to be dug, and checks what the report says of it."""
+    lines = report.splitlines()
+    if not second or bids["You"].has_won:
+        assert "second choice" not in report
+        return None
+    assert report.count("second choice") == 1 and lines[0].startswith("You bid ")
+    for rival, bid in bids.items():
+        if bid.has_won and bid.street == second.street:
+            assert lines[1] == f"Your second choice, {second.street}, went to {rival}."
+            return None
+    laid = f"You laid a {second.gauge} pipe in {second.street} for {second.price}"
+    assert lines[1] == f"{laid}, as your second choice."
+    return second
+
+
+def check_auction(bids, dug_second, order, before, after, coins):
     thawed = [name(street) for street, frost in before.frost.items() if frost == 0]
     pipes = {name(street): pipe[:2] for street, pipe in before.pipes.items()}
     for firm, bid in bids.items():
@@ -109,6 +126,8 @@ def check_auction(bids, order, before, after, coins):
         assert bid.has_won == (firm == max(bidders, key=lambda other: bids[other].price))
         if bid.has_won:
             pipes[bid.street] = (firm[0], bid.gauge)
+    if dug_second:
+        pipes[dug_second.street] = ("Y", dug_second.gauge)
     assert pipes == {name(street): pipe[:2] for street, pipe in after.pipes.items()}
 
 
@@ -168,8 +187,8 @@ def check_ending(report, ledger, coins):
     assert all((firm in verdict) == (coins[firm] == most) for firm in FIRMS)
 
 
-def play(town):
-    """Bids and lags at random, and counts the tolls that changed hands and each firm's bids."""
+def play(town, names_second_choices):
+    """Bids and lags at random, and counts the tolls, each firm's bids and the second choices."""
     dice = random.Random(town)
     program = subprocess.Popen(
         [os.environ["PROGRAM"], "--town", str(town)],
@@ -203,6 +222,11 @@ def play(town):
         if bare and coins["You"] >= 10 and dice.random() < 0.25:
             street, lagged = None, dice.choice(bare)
             move = f"lag {lagged}"
+        second = None
+        if street and names_second_choices:
+            size = dice.choice([size for size in PRICE if PRICE[size] <= coins["You"]])
+            second = Bid(name(dice.choice(thawed)), PRICE[size], size, has_won=False)
+            move += f" or {second.street} {size}"
         print(move, file=program.stdin, flush=True)
 
         report = read_reply()
@@ -214,7 +238,10 @@ def play(town):
             bids = read_bids(report)
             typed = [Bid(street, price, gauge, True), Bid(street, price, None, False)]
             assert bids.get("You") in (typed if street else [None])
-            check_auction(bids, order, before, screen, coins)
+            dug_second = check_second_choice(second, bids, report)
+            check_auction(bids, dug_second, order, before, screen, coins)
+            if second and not bids["You"].has_won:
+                counts["second dug" if dug_second else "second taken"] += 1
             counts.update(bids.keys())
             lags = read_lags(report)
             assert lags.get("You") == lagged
@@ -225,6 +252,7 @@ def play(town):
             for firm in FIRMS:
                 spent = bids[firm].price if firm in bids and bids[firm].has_won else 0
                 spent += 10 * (firm in lags)
+                spent += dug_second.price if dug_second and firm == "You" else 0
                 warm, earned, accounts[firm] = check_firm(
                     firm, report, screen, coins[firm], spent, is_snap
                 )
@@ -241,8 +269,11 @@ def play(town):
     return counts
 
 
-for town in range(1, 21):
-    counts = play(town)
+totals = Counter()
+for town, names_second_choices in product(range(1, 21), [False, True]):
+    counts = play(town, names_second_choices)
+    totals += counts
     assert counts["tolls"] > 0, f"nobody borrowed a pipe in town {town}"
     for rival in FIRMS[1:]:
         assert counts[rival] >= 6, f"{rival} bid in only {counts[rival]} rounds in town {town}"
+assert totals["second dug"] and totals["second taken"], f"second choices went untried: {totals}"

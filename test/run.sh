@@ -11,6 +11,13 @@ grep -qF "That isn't a command." out
 grep -qF 'Junctions run from A1 to G5.' out
 grep -qF 'You laid a narrow pipe in D3-D4 for 60.' out
 
+# A line of 10 MB that's all second choices.
+{
+  printf 'bid d3 d4'
+  yes ' or c3 d3' | head -n 1111111 | tr -d '\n'
+} | "$PROGRAM" --town 1 > out
+grep -qF 'Name one second choice' out
+
 # Any number names a town.
 "$PROGRAM" --town 9223372036854775807 < /dev/null | grep -F 'Warm houses: 0 of 42.' > /dev/null
 "$PROGRAM" --town -1 < /dev/null | grep -F 'Warm houses: 0 of 42.' > /dev/null
