@@ -59,6 +59,9 @@ pub fn winners(bids: [Bid], order: Order) -> List<Bid> {
 // street is among the winners. A second choice takes no part in the auction, so it displaces
 // nobody.
 pub fn with_second_choice(winners: [Bid], second_choice: Bid?) -> List<Bid> {
+  proved require is_one_per_firm(winners)
+  claim is_one_per_firm(result)
+
   second = second_choice else return copy winners
   has_won = winners.any(winner => winner.pipe.owner == second.pipe.owner)
   is_taken = winners.any(winner => winner.pipe.street == second.pipe.street)

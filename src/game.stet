@@ -195,6 +195,24 @@ pub fn Game.play_round(edit self, bids: [Bid], lags: [Lag] = [], second_choice: 
     and (every winner in round.winners { bids.has(winner) })
     and @pipes == after_lagging(old @pipes, lags) + round.laid.map(bid => bid.pipe)
 
+  // The second choice is laid, last of all, just when the player's bid has lost and no rival has
+  // won its street. Nothing else is laid but the winning bids.
+  claim @history.last() is some(round)
+    and if second_choice is some(second)
+        and (every bid in bids {
+          if bid.pipe.owner == :you { not round.winners.has(bid) }
+        })
+        and (every winner in round.winners { winner.pipe.street != second.pipe.street }) {
+          round.laid == round.winners + [second]
+        } else {
+          round.laid == round.winners
+        }
+
+  // No firm lays more than one pipe.
+  claim every j in (old @pipes).size..@pipes.size {
+    every i in (old @pipes).size..j { @pipes[i].owner != @pipes[j].owner }
+  }
+
   // A pipe stays as it was, unless its own firm lags it. That lasts for good, and new pipes are
   // bare.
   claim every at, was in old @pipes {
@@ -246,6 +264,39 @@ pub fn Game.play_round(edit self, bids: [Bid], lags: [Lag] = [], second_choice: 
   flow = dispatch.route_steam(@town, pipes, order, weather)
   ledger = Ledger.of(flow)
 
+  var purses = @purses_after_spending(laid, lags)
+  for firm in Firm.all { purses[Int(firm)] += ledger.account(firm).earnings() }
+
+  // Without this step, the claim about coins is proved only by the prover's longer search.
+  prove every firm: Firm {
+    purses[Int(firm)]
+      == @coins(firm)
+        + income(firm, flow.loads, weather)
+        - spent_by(firm, laid)
+        - spent_on_lagging(firm, lags)
+  }
+
+  proof tolls_cancel_out(flow.loads, weather)
+  prove spent_by(:you, laid) + spent_by(:ember, laid) + spent_by(:flint, laid)
+    == laid.sum(bid => bid.price)
+
+  @purses = purses
+  @ground = @ground.after(flow)
+  @pipes = pipes
+  @flow = flow
+  @history.push(Round { weather, bids, second_choice, winners, laid, lags, ledger })
+}
+
+// What each firm has left once it has paid for this round's pipes and lagging.
+fn Game.purses_after_spending(self, laid: [Bid], lags: [Lag]) -> [Int; firm_count] {
+  proved require is_one_per_firm(laid) and is_sole_move(lags, laid)
+  proved require every bid in laid { bid.price <= @coins(bid.pipe.owner) }
+  proved require every lag in lags { @coins(lag.firm) >= 10 }
+  claim every firm: Firm {
+    result[Int(firm)] == @coins(firm) - spent_by(firm, laid) - spent_on_lagging(firm, lags)
+      and result[Int(firm)] >= 0
+  }
+
   var purses = @purses
   for done, bid in laid {
     invariant every firm: Firm {
@@ -267,24 +318,5 @@ pub fn Game.play_round(edit self, bids: [Bid], lags: [Lag] = [], second_choice: 
     purses[Int(lag.firm)] -= lagging_price
   }
 
-  for firm in Firm.all { purses[Int(firm)] += ledger.account(firm).earnings() }
-
-  // Without this step, the claim about coins is proved only by the prover's longer search.
-  prove every firm: Firm {
-    purses[Int(firm)]
-      == @coins(firm)
-        + income(firm, flow.loads, weather)
-        - spent_by(firm, laid)
-        - spent_on_lagging(firm, lags)
-  }
-
-  proof tolls_cancel_out(flow.loads, weather)
-  prove spent_by(:you, laid) + spent_by(:ember, laid) + spent_by(:flint, laid)
-    == laid.sum(bid => bid.price)
-
-  @purses = purses
-  @ground = @ground.after(flow)
-  @pipes = pipes
-  @flow = flow
-  @history.push(Round { weather, bids, second_choice, winners, laid, lags, ledger })
+  purses
 }
