@@ -39,6 +39,11 @@ The forecast lists the cold snaps: round 3 or 4, 6 or 7, 9 or 10, and 11 and 12.
    pays its bid and owns the pipe. A narrow pipe costs at least 20 and carries 5 loads, and a wide
    one costs at least 35 and carries 12. Every pipe is laid bare. In place of a bid, a firm may lag
    one of its own pipes for 10, as in `lag D3 D4`. That works in the same round, and lasts for good.
+
+   Your bid may end with a second choice, as in `bid D2 D3 wide 40 or D3 D4`, which is narrow unless
+   you add `wide`. If the bid loses, you lay that at its list price, as the round's last pipe. If a
+   rival has won that street too, you lay nothing and pay nothing. Each choice has to be a legal bid
+   by itself, so you don't need the coins for both. The rivals have no second choice.
 2. **Steam.** Each boiler makes 12 loads. The firms take turns to send one to a cold house, each by
    its cheapest open path, for as long as that makes a profit. Each pipe on the way costs something
    for pumping, and a borrowed pipe also costs a toll, which goes to its owner.
@@ -63,21 +68,25 @@ forecast. Under that, it shows what lagging each of your pipes would earn if thi
   out by pipe or into houses.
 - Each load pays one toll for each pipe that it borrows, out of its firm's coins and into those of
   that pipe's owner. A firm starts with 60 coins, and they change by exactly its fares, pumping,
-  tolls, winning bids and lagging. Tolls never change the three firms' total.
+  tolls, lagging and the pipes that it lays. Tolls never change the three firms' total.
+- No firm lays more than one pipe in a round, and it pays only for the one that it lays. Your second
+  choice is laid just when your bid has lost and no rival has won its street. It costs its list
+  price, and is the round's last pipe.
 - A pipe is lagged only by its owner, only once, for 10 coins that it has, and never in a round in
   which that firm bids. New pipes are bare, and a lagged one stays lagged. Your lagging is refused
   only if the street has no bare pipe of yours, or you have under 10 coins.
 - A round is a snap just when the town's forecast says so, and its fares, pumping, tolls and thaw
   are those of that weather.
 - Every bid that a rival makes, and every bid of yours that's accepted, is for a thawed, empty
-  street, covers the pipe's price, and is within the bidder's coins. No street gets two pipes,
-  and nobody goes into debt.
+  street, covers the pipe's price, and is within the bidder's coins. So is a second choice that's
+  accepted. No street gets two pipes, and nobody goes into debt.
 - The survey that a rival chooses from covers every pipe that it could legally lay and afford. Its
   shortlist has only trenches that it rates above their list price. The survey also covers every
   pipe that it could lag, and the one that it picks is estimated to bring it more than 10 coins over
   the snaps that are left. The ratings, the estimates and the count of snaps are only tested.
 - A pass, a legal bid or a legal lag plays exactly one round, and any other line leaves the game as
-  it was. In that round each rival is asked for its move, and just what they and you chose is played.
+  it was. A bid with a second choice is legal just when each of the two is. In that round each rival
+  is asked for its move, and just what they and you chose is played.
 - Every street that gets a bid goes to its highest bidder, and a tie to the firm that's earlier in
   the order, which rotates each round. The leaders are the firms with the most coins.
 - Each load takes a path that was the cheapest open to its firm when it was sent. A pipe is open if
@@ -102,7 +111,8 @@ forecast. Under that, it shows what lagging each of your pipes would earn if thi
 - The figures in a survey, the rivals' tempers, and that rivals choose to bid or lag at all, and
   sensibly. test/rivals.py passes through 50 games, and checks that the rivals lag in most of them
   and that 24 or more houses end up warm on average.
+- Which reason a refusal gives, and that a bid is checked before its second choice.
 - Making towns and giving them forecasts, reading commands, and all that's printed. test/audit.py
-  plays 20 whole games against the built program, and checks capacity, junctions, tolls, auctions,
-  lagging, the weather, frost, the ledger and the winner from the printed text, and that each rival
-  bids in at least half of the rounds.
+  plays 40 whole games against the built program, half of them with second choices. It checks
+  capacity, junctions, tolls, auctions, second choices, lagging, the weather, frost, the ledger and
+  the winner from the printed text, and that each rival bids in at least half of the rounds.
