@@ -80,21 +80,20 @@ forecast. Under that, it shows what lagging each of your pipes would earn if thi
 - Every bid that a rival makes, and every bid of yours that's accepted, is for a thawed, empty
   street, covers the pipe's price, and is within the bidder's coins. So is a second choice that's
   accepted. No street gets two pipes, and nobody goes into debt.
-- The survey that a rival chooses from covers every pipe that it could legally lay and afford. Its
-  shortlist has only trenches that it rates above their list price. The survey also covers every
-  pipe that it could lag, and the one that it picks is estimated to bring it more than 10 coins over
-  the snaps that are left. The ratings, the estimates and the count of snaps are only tested.
+- A rival's survey covers every pipe that it could legally lay or lag. It shortlists only trenches
+  that it rates above their list price, but that it then bids from that shortlist is only tested. It
+  lags a pipe only if it estimates more than 10 coins back over the snaps that are left.
 - A pass, a legal bid or a legal lag plays exactly one round, and any other line leaves the game as
-  it was. A bid with a second choice is legal just when each of the two is. In that round each rival
-  is asked for its move, and just what they and you chose is played.
+  it was. A bid with a second choice is legal just when each of the two is. Each rival is asked for
+  its move in every round. That each firm's move then reaches the round unchanged is only tested.
 - Every street that gets a bid goes to its highest bidder, and a tie to the firm that's earlier in
-  the order, which rotates each round. The leaders are the firms with the most coins.
+  the order, which rotates each round. The firms with the most coins win.
 - Each load takes a path that was the cheapest open to its firm when it was sent. A pipe is open if
   it has room and no steam is coming the other way. No boiler sends more than it makes, and no house
   buys twice. No house stays cold that a firm with steam left could reach by open pipes at a profit,
   though moving earlier loads might warm more. Routing the steam always ends, and never crashes.
 - Every street's frost melts or grows exactly as described above, whoever owns the pipes. After a
-  round, a street is thawed only if it's that near a working pipe or the yard.
+  round, a street is thawed only if it's at most one street away from a working pipe or the yard.
 
 ## Where the proofs stop
 - They cover the game's state, from a command that has been read to the end of its round.
@@ -108,9 +107,11 @@ forecast. Under that, it shows what lagging each of your pipes would earn if thi
 ## What's only tested
 - That the firms take turns at sending steam, and which of two equally cheap houses comes first.
 - That the numbers are the ones given above, the frost at the start, and that there are 12 rounds.
-- The figures in a survey, the rivals' tempers, and that rivals choose to bid or lag at all, and
-  sensibly. test/rivals.py passes through 50 games, and checks that the rivals lag in most of them
-  and that 24 or more houses end up warm on average.
+- The figures in a survey, and which rows you're shown.
+- The rivals' ratings and estimates, their count of the snaps that are left, and that they choose to
+  bid or lag at all, and sensibly. Flint's rating of a trench counts harm to the others as a gain.
+  test/rivals.py passes through 50 games, and checks that the rivals lag in most of them and that
+  24 or more houses end up warm on average.
 - Which reason a refusal gives, and that a bid is checked before its second choice.
 - Making towns and giving them forecasts, reading commands, and all that's printed. test/audit.py
   plays 40 whole games against the built program, half of them with second choices. It checks
