@@ -1,11 +1,7 @@
 # Notes
 
 ## Open questions about the spec
-- **What if a rival wins the street of your second choice in the same round?** Here the rival keeps
-  it, since no pipe may lie on another (rule 5). You lay nothing and pay nothing, and the report
-  says who took it. A second choice could instead compete for its street, as a bid at list price.
-- **Is it a mistake to name the bid's own street as the second choice?** Here it's accepted, though
-  it can never be dug: if the bid loses, a rival has that street. It could be refused instead.
+None.
 
 ## Rules that must always hold
 1. No pipe carries more than its capacity.
@@ -26,6 +22,9 @@
 - A bid is a sealed offer for one street, one per firm per round. A lost bid costs nothing.
 - A line with a second choice is read for mistakes first. Then each choice is checked as a bid, the
   first one first, against the town and your coins as they are before the round.
+- A rival that wins the street of your second choice keeps it. You lay nothing and pay nothing, and
+  the report says who took it.
+- A second choice may name the bid's own street, though it can then never be dug.
 - All three boilers share one yard in the middle of town.
 - A trench needn't touch the digger's own pipes. Thawed ground is open to everybody.
 - Each load takes its own firm's cheapest open path. Earlier loads aren't moved to make room, even
