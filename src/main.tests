@@ -128,6 +128,14 @@ test "the game ends by itself after the last round" with scenarios {
   })
 }
 
+test "town 3 ends as it always has, if the player passes" with scenarios {
+  set_time_limit(120s)
+  with_tool(() => {
+    expect run_command("--town 3", input: "pass\n".repeat(12)).stdout
+      .ends_with("\nSpring has come. Flint wins with 1,224 coins.\n")
+  })
+}
+
 test "a bad option is refused" with scenarios {
   with_tool(() => {
     expect run_command("--town north").exit_code == 2
