@@ -1,4 +1,16 @@
+import random
+import ./auction { Bid }
+import ./dispatch { route_steam }
+import ./firms { Firm }
+import ./flow { Flow }
+import ./game { Game }
+import ./grid { Junction, Street, junction_name }
+import ./pipes { Lag, Pipe }
+import ./reports
 import ./session { Session }
+import ./survey { lowest_bid }
+import ./town { Town }
+import ./weather { Weather }
 
 // The survey's trenches after some passes in a new game, with single spaces between the columns.
 fn rows_after(town_number: Int, passes: Int) -> List<Text> {
@@ -67,4 +79,114 @@ test "town 1's first survey names the houses beyond each of the yard's streets" 
   rows = rows_after(1, 0)
   expect named(rows, "D2-D3") == "3 houses at E2" and named(rows, "D3-E3") == "3 houses at E2"
   expect named(rows, "C3-D3") == "1 house at B3" and named(rows, "D3-D4") == "1 house at D5"
+}
+
+// The rest of this file is a slow model of the README's rule, which tries every next pipe in town.
+// It shares only the steam and the thaw with the survey.
+
+fn steam_with(game: Game, added: [Pipe], weather: Weather) -> Flow {
+  route_steam(game.town, game.pipes + added, game.order(), weather)
+}
+
+// The steam in some later weather, with a next pipe or with none.
+data Future { next: Street?, flow: Flow }
+
+fn futures(game: Game, dug: [Pipe]) -> List<Future> {
+  forecast = game.town.forecast
+  var ground = game.ground, plans = Set<(Street?, Weather)>()
+  for round in game.round() + 1..=min(game.round() + 4, 12) {
+    ground = ground.after(steam_with(game, dug, forecast.weather_in(round - 1)))
+    for later in round..=12 {
+      plans.add((none, forecast.weather_in(later)))
+      for street in grid.streets {
+        is_empty = (game.pipes + dug).all(pipe => pipe.street != street)
+        if is_empty and ground.is_thawed(street) { plans.add((street, forecast.weather_in(later))) }
+      }
+    }
+  }
+
+  plans.keys().map(((next, weather)) => {
+    var added = copy dug
+    if next is some(street) { added.push(Pipe { street, gauge: :narrow, owner: :you }) }
+    Future { next, flow: steam_with(game, added, weather) }
+  })
+}
+
+fn most_in(choices: [Future], junction: Junction, weather: Weather) -> Int? {
+  choices
+    .filter(future => future.flow.weather == weather)
+    .filter(future => future.next.map(street => street.distance_to(junction) == 0) else true)
+    .map(future => future.flow.warm_at(junction))
+    .max()
+}
+
+// How many houses the trench opens the way to, and the words for them.
+fn modeled_houses(game: Game, idle: [Future], trench: Pipe) -> (Int, Text) {
+  with_trench = futures(game, [trench])
+  without = idle.filter(future => future.next != trench.street)
+  alone = steam_with(game, [trench], game.weather())
+  var most = 0, words = ""
+  for junction in grid.junctions {
+    for weather in Weather.all {
+      a = most_in(with_trench, junction, weather) else continue
+      b = most_in(without, junction, weather) else panic("the same weather comes either way")
+      c = alone.warm_at(junction)
+      if a - max(b, c) <= most { continue }
+      most = a - max(b, c)
+      words = " {most.with_noun("house", "houses")} at {junction_name(junction)}"
+    }
+  }
+
+  (most, words)
+}
+
+fn with_sign(gain: Int) -> Text { "{if gain > 0 { "+" } else { "" }}{gain}" }
+
+// The other columns come from the estimates, which have their own tests.
+fn modeled_rows(game: Game) -> List<Text> {
+  idle = futures(game, [])
+  var seen = Set<(Street, Text)>(), rows = List<(Int, Int, Text)>()
+  for found in survey.survey(game, :you).sorted_by(found => {
+    (found.pipe.street.first, found.pipe.street.second, found.pipe.gauge.price)
+  }) {
+    Pipe { street, gauge, .. } = found.pipe
+    (houses, words) = modeled_houses(game, idle, found.pipe)
+    figures = "{with_sign(found.gain)} {with_sign(found.others_gain)} {found.thaws} {found.traffic}"
+    if (found.gain <= 0 and houses == 0) or seen.has((street, figures + words)) { continue }
+    seen.add((street, figures + words))
+    rows.push((found.gain, houses, "{street} {gauge.name} {gauge.price} {figures}{words}"))
+  }
+
+  rows.sorted_by(((gain, houses, _)) => (-gain, -houses)).map(row => row.2)
+}
+
+// Each firm lags or digs at random, though it mostly digs where that earns something.
+fn play_at_random(edit game: Game, edit rng: random.Rng) {
+  var bids = List<Bid>(), lags = List<Lag>()
+  for firm in Firm.all {
+    if rng.below(5) == 0 and rng.choice(survey.survey_lagging(game, firm)) is some(chosen) {
+      lags.push(chosen.lag)
+      continue
+    }
+
+    is_careless = rng.below(4) == 0
+    choices = survey.survey(game, firm).filter(found => is_careless or found.gain > 0)
+    if rng.choice(choices) is some(chosen) { bids.push(lowest_bid(chosen.pipe)) }
+  }
+
+  game.play_round(bids, lags)
+}
+
+test "in every round, the survey has just the rows, houses and order that the model gives" {
+  set_time_limit(120s)
+  seed = each(1..=12)
+  var game = Game.new(Town.generate(seed)), rng = random.new(seed), naming = 0
+  while not game.is_over() {
+    expected = modeled_rows(game)
+    expect trench_rows(reports.trenches(game)) == expected
+    naming += expected.count(row => row.contains("house"))
+    play_at_random(edit game, edit rng)
+  }
+
+  expect naming >= 10
 }
