@@ -1,7 +1,9 @@
 # Notes
 
 ## Open questions about the spec
-None.
+- **In what order do trenches go that earn the same and name as many houses?** Here it's reading
+  order, by each street's northern or western end. So town 469, after seven passes, has D1-E1 above
+  C2-D2. The ticket's first case names them the other way round, which is taken as a set of rows.
 
 ## Rules that must always hold
 1. No pipe carries more than its capacity.
@@ -16,6 +18,10 @@ None.
 9. The forecast always comes true, in the prices and in the thaw.
 10. You lay at most one pipe a round, and pay only for the one that you lay.
 11. Your second choice is dug only when your bid has lost.
+12. The survey names houses only when the trench is needed to warm them, and counts them by the rule
+    in README.md.
+13. The survey leaves out no trench that you can afford and that opens the way to houses.
+14. The same town and moves play the same game as before.
 
 ## Other rules that a player would notice
 - The firm with the most coins when winter ends wins. Warm houses count only through what they pay.
@@ -49,24 +55,23 @@ None.
   houses that cost the same to reach, a firm takes the first in reading order.
 - Every town has 42 houses, with two at each of three junctions next to the yard. At the start, only
   the yard's four streets are thawed.
-- Rivals use the same survey as you, and never see a bid. Ember is the more hopeful about what a
-  trench opens up. Flint resents its competitors' gains, and bids higher for a contested street.
+- Rivals never see a bid. They work out a trench's earnings and traffic as your survey does, but
+  have a rougher guess at what it opens up: the cold houses that one more pipe could reach at a
+  profit, with the steam and the room that are left over.
+- Ember is the more hopeful about what a trench opens up. Flint resents its competitors' gains, and
+  bids higher for a contested street.
 - A rival digs only if it expects more than the list price back, and lags only if it expects more
   than 10 coins back for itself. It does whichever it rates higher, and digs if they're equal.
   Flint's resentment counts in lagging too. A rival ignores the thaw that lagging would cost.
 - A rival works out a gain for each kind of weather, and adds those up by the forecast. It takes
   this round's order to hold until spring, though the rotating order changes the gain.
-- A survey supposes that nobody else digs or lags. It lists only trenches that you can afford and
-  that would earn something now or lead to houses, and a wide pipe only where its row would show
-  other figures than the narrow one's.
+- Every column of a survey supposes that nobody else digs or lags.
 - A survey looks at the next four rounds, with the forecast's weather and this round's order, and
   counts a street that could be dug in any of them. From round 9 on, it counts nothing that would
   thaw too late to be dug, so in round 12 it shows only earnings.
 - A survey's look ahead follows the forecast in the steam as well as in the thaw, so a pipe that a
   snap's prices would leave idle thaws nothing in that snap.
-- A trench opens the way to houses only if they could be warmed at a profit in some weather that's
-  still to come once their street has thawed. It shows the most that could be warmed in any such
-  weather.
+- A survey doesn't ask whether you'd have the coins for a next pipe.
 - A survey lists each pipe that you could lag now and that would then earn you more if this round
   were a snap. Pipes that gain the same are in the order in which they were laid.
 - A survey's traffic is a guess: half of the cold houses that lie straight on from the yard, up to

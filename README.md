@@ -62,6 +62,28 @@ The forecast lists the cold snaps: round 3 or 4, 6 or 7, 9 or 10, and 11 and 12.
 `survey` shows what each trench would earn in this round, and what it would open up, going by the
 forecast. Under that, it shows what lagging each of your pipes would earn if this round were a snap.
 
+## "Opens the way to"
+This column of the survey names houses that a trench is needed to warm. It supposes this round's
+order, and that nobody else digs or lags. A junction's *next pipe* is a narrow pipe of yours in an
+empty street that meets it, and that could be dug in one of the next four rounds. It counts only in
+weather that's still to come once its street has thawed. For each junction, and each kind of weather
+that's still to come after this round, the survey counts the warm houses, whoever warms them:
+
+- A is the most with the trench and at most one next pipe. The trench's heat counts in the thaw.
+- B is the most without the trench or its heat, and with at most one next pipe, which isn't in the
+  trench's street.
+- C is the number with the trench alone, in this round's weather.
+
+The trench opens the way to A less the larger of B and C. The column shows the largest such count,
+and is blank if none is above zero. A tie goes to the first junction in reading order.
+
+The rule has limits. It looks only one pipe ahead, gives no credit for reaching houses sooner, and
+doesn't take off houses that go cold elsewhere.
+
+A trench that you can afford is listed just when it earns you something now or names houses, though
+a wide pipe is left out if it would only repeat the narrow one's figures. Rows go by You, and then
+by houses named, most first.
+
 ## What's proved
 - No pipe carries more than its capacity.
 - At every junction, the steam that comes in by pipe or from the boilers equals the steam that goes
@@ -107,7 +129,10 @@ forecast. Under that, it shows what lagging each of your pipes would earn if thi
 ## What's only tested
 - That the firms take turns at sending steam, and which of two equally cheap houses comes first.
 - That the numbers are the ones given above, the frost at the start, and that there are 12 rounds.
-- The figures in a survey, and which rows you're shown.
+- The figures in a survey, and which rows you're shown. src/prospects.tests compares the rows, their
+  order and their houses with a model that tries every next pipe, in each round of 12 games.
+  test/survey_time.py checks that three surveys take under a second each.
+- That a town and its moves go on playing the same game. test/replays.py has 41 on record.
 - The rivals' ratings and estimates, their count of the snaps that are left, and that they choose to
   bid or lag at all, and sensibly. Flint's rating of a trench counts harm to the others as a gain.
   test/rivals.py passes through 50 games, and checks that the rivals lag in most of them and that

@@ -4,8 +4,9 @@ import ./auction { Bid }
 import ./firms { Firm }
 import ./game { Game, Round }
 import ./grid { junction_name }
-import ./pipes { lagging_price }
-import ./survey { Estimate, LagEstimate, Lead }
+import ./pipes { Pipe, lagging_price }
+import ./prospects { Prospect, best_prospect }
+import ./survey { Estimate, LagEstimate }
 
 pub fn forecast(game: Game) -> Text {
   rounds = game.town.forecast.snaps.map(round => "{round}").join(", ")
@@ -95,51 +96,63 @@ fn spent(round: Round, firm: Firm) -> Int {
     + lagging_price * round.lags.count(lag => lag.firm == firm)
 }
 
-// The trenches that would do the player any good, with the best earners first. A wide pipe is left
-// out if a narrow one would do the same.
-pub fn trenches(game: Game) -> Text {
-  estimates = survey.survey(game, :you)
-  useful = estimates.filter(estimate => {
-    if estimates.any(other => is_cheaper_twin(other, estimate)) { return false }
-    estimate.gain > 0 or estimate.lead is not none
-  })
+data TrenchRow { pipe: Pipe, figures: Figures }
 
+// All that a row shows after the trench's price.
+data Figures { gain: Int, others_gain: Int, thaws: Int, traffic: Int, prospect: Prospect? }
+
+// The trenches that would do the player any good, by their earnings and then by their houses.
+pub fn trenches(game: Game) -> Text {
+  useful = useful_trenches(game)
   if useful.is_empty() {
     return "No trench that you can afford would earn you anything now, or lead to houses."
   }
 
   heading: List<Text> = ["Trench", "Price", "You", "Rivals", "Thaws", "Traffic", "Opens the way to"]
-  rows =
-    useful.sorted_by(estimate => (-estimate.gain, -(estimate.lead?.gain else 0))).map(trench_row)
+  rows = useful
+    .sorted_by(row => (-row.figures.gain, -(row.figures.prospect?.houses else 0)))
+    .map(trench_cells)
   unicode.format_table([heading] + rows, [:left, :right, :right, :right, :right, :right])
     + "You, Rivals: the change in this round's earnings, if nobody else digs.\n"
     + "Thaws: more streets that its heat would thaw. Traffic: loads to expect later."
 }
 
-// An estimate also has figures that aren't printed, so this compares only those that are.
-fn is_cheaper_twin(twin: Estimate, estimate: Estimate) -> Bool {
-  twin.pipe.street == estimate.pipe.street
-    and twin.pipe.gauge.price < estimate.pipe.gauge.price
-    and prospects(twin) == prospects(estimate)
+// A wide pipe is left out if a narrow one would do the same.
+fn useful_trenches(game: Game) -> List<TrenchRow> {
+  rows = survey.survey(game, :you).map(estimate => trench_row(game, estimate))
+  rows.filter(row => {
+    if rows.any(other => is_cheaper_twin(other, row)) { return false }
+    row.figures.gain > 0 or row.figures.prospect is not none
+  })
 }
 
-fn trench_row(estimate: Estimate) -> List<Text> {
-  pipe = estimate.pipe
-  ["{pipe.street} {pipe.gauge.name}", "{pipe.gauge.price}"][..] + prospects(estimate)
+fn trench_row(game: Game, estimate: Estimate) -> TrenchRow {
+  Estimate { pipe, gain, others_gain, thaws, traffic, .. } = estimate
+  prospect = best_prospect(game, pipe)
+  TrenchRow { pipe, figures: Figures { gain, others_gain, thaws, traffic, prospect } }
 }
 
-fn prospects(estimate: Estimate) -> List<Text> {
+fn is_cheaper_twin(twin: TrenchRow, row: TrenchRow) -> Bool {
+  twin.pipe.street == row.pipe.street
+    and twin.pipe.gauge.price < row.pipe.gauge.price
+    and twin.figures == row.figures
+}
+
+fn trench_cells(row: TrenchRow) -> List<Text> {
+  TrenchRow { pipe, figures } = row
   [
-    signed(estimate.gain),
-    signed(estimate.others_gain),
-    "{estimate.thaws}",
-    "{estimate.traffic}",
-    estimate.lead.map(describe_lead) else "",
+    "{pipe.street} {pipe.gauge.name}",
+    "{pipe.gauge.price}",
+    signed(figures.gain),
+    signed(figures.others_gain),
+    "{figures.thaws}",
+    "{figures.traffic}",
+    figures.prospect.map(describe_prospect) else "",
   ]
 }
 
-fn describe_lead(lead: Lead) -> Text {
-  "{lead.houses.with_noun("house", "houses")} at {junction_name(lead.junction)}"
+fn describe_prospect(prospect: Prospect) -> Text {
+  "{prospect.houses.with_noun("house", "houses")} at {junction_name(prospect.junction)}"
 }
 
 // The pipes that would earn the player more in a snap if they were lagged, with the best first.

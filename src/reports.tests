@@ -133,14 +133,16 @@ test "the survey leaves out a wide pipe that would only open more for a rival" {
 }
 
 // What the player reads after a trench's price.
-fn printed_figures(estimate: Estimate) -> Text { trench_row(estimate)[2..].join(" ").trim_end() }
+fn printed_figures(row: TrenchRow) -> Text { trench_cells(row)[2..].join(" ").trim_end() }
 
 test "a survey lists each useful outcome of a street once, with the cheapest pipe that gives it" {
   set_time_limit(120s)
   seed = each(1..=20)
   var game = Game.new(Town.generate(seed)), rng = random.new(seed)
   while not game.is_over() {
-    useful = survey.survey(game, :you).filter(found => found.gain > 0 or found.lead is not none)
+    useful = survey.survey(game, :you)
+      .map(found => trench_row(game, found))
+      .filter(row => row.figures.gain > 0 or row.figures.prospect is not none)
     var cheapest = Map<(Street, Text), Text>()
     for found in useful.sorted_by(found => found.pipe.gauge.price) {
       planned = found.pipe

@@ -1,5 +1,5 @@
-// How the computer's firms choose their moves. They see the same map, forecast and surveys as the
-// player, and never anybody's move.
+// How the computer's firms choose their moves. They see the same map and forecast as the player,
+// and never anybody's move. Their guess at the houses that a trench opens up is rougher.
 import random
 import ./auction { Bid }
 import ./firms { Firm }

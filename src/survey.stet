@@ -15,7 +15,8 @@ import ./town { yard }
 import ./weather { Weather }
 
 // Cold houses that one more trench would reach, and roughly what that would earn in an average one
-// of the later rounds.
+// of the later rounds. This is the rivals' quick guess, and it can be wrong about which houses and
+// how many. The player is shown a Prospect instead.
 pub data Lead { junction: Junction, houses: Int, gain: Int }
 
 // Gains are in coins, compared with leaving the street alone. The first two are for this round.
@@ -36,16 +37,16 @@ pub data LagEstimate { lag: Lag, gain: Int, others_gain: Int }
 
 // How the town would fare with some set of pipes, with this round's order. `flows` has the steam in
 // each kind of weather, and `diggable` is what could be dug in a later round.
-data Outlook { flows: List<Flow>, diggable: List<Opening> }
+pub data Outlook { pipes: List<Pipe>, flows: List<Flow>, diggable: List<Opening> }
 
 // An empty street, and how many of the later rounds would pass before it could be dug.
-data Opening { street: Street, wait: Size }
+pub data Opening { street: Street, wait: Size }
 
 fn Outlook.opens(self, street: Street) -> Bool {
   @diggable.any(opening => opening.street == street)
 }
 
-fn Outlook.flow_in(self, weather: Weather) -> read Flow { @flows[Int(weather)] }
+pub fn Outlook.flow_in(self, weather: Weather) -> read Flow { @flows[Int(weather)] }
 
 pub spec fn can_lay(game: Game, pipe: Pipe) -> Bool {
   not pipe.is_lagged and game.allows(lowest_bid(pipe))
@@ -154,7 +155,7 @@ fn estimate(game: Game, now: Outlook, pipe: Pipe) -> Estimate {
 // frost, unless spring comes first.
 fn horizon(game: Game) -> Int { min(deepest_frost, game.rounds_left() - 1) }
 
-fn outlook(game: Game, pipes: [Pipe]) -> Outlook {
+pub fn outlook(game: Game, pipes: [Pipe]) -> Outlook {
   flows = Weather.all.map(weather => route_steam(game.town, pipes, game.order(), weather))
   var ground = game.ground, grounds = List<Ground>()
   for weather in game.weather_ahead()[..horizon(game)] {
@@ -168,7 +169,7 @@ fn outlook(game: Game, pipes: [Pipe]) -> Outlook {
     Opening { street, wait: try grounds.find_where(later => later.is_thawed(street)) }
   })
 
-  Outlook { flows, diggable }
+  Outlook { pipes, flows, diggable }
 }
 
 fn gain(now: Outlook, then: Outlook, firm: Firm, weather: Weather) -> Int {
