@@ -45,6 +45,14 @@ test "the help gives the README's prices" with scenarios {
   })
 }
 
+test "the key gives both marks for a thawed street, at the start and on request" with scenarios {
+  with_tool(() => {
+    output = played("{each("help", "map")}\n")
+    expect output.count("\n....  a thawed street ") == 2
+    expect output.count("\n  :   a thawed street ") == 2
+  })
+}
+
 test "a bid plays a round" with scenarios {
   with_tool(() => {
     output = played("bid d3 d4 wide 45\n")
