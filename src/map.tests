@@ -1,5 +1,7 @@
+import ./firms { Firm }
 import ./helpers { lag, pipe, town_with }
 import ./survey { lowest_bid }
+import ./town { Town }
 
 test "the map shows houses, pipes, steam and frost" {
   var game = Game.new(town_with([("C3", 2), ("C2", 3), ("G5", 1), ("D4", 1)]))
@@ -29,4 +31,21 @@ test "a lagged pipe's owner is in lower case, and its customers aren't" {
 
   drawn = draw(game).join("\n")
   expect drawn.contains("──f───[###]─e1→── (E)") and drawn.contains("║y2↓")
+}
+
+test "a street can be dug just when the key calls its mark thawed" {
+  thawed = key.filter(line => line.contains("thawed")).filter_map(line => line.words().first())
+  var game = Game.new(Town.generate(each(1..=3)))
+  while not game.is_over() {
+    open =
+      grid.streets.filter(street => game.ground.is_thawed(street) and game.pipe_in(street) is none)
+    for street in grid.streets {
+      runs_east = street.second == street.first + 1
+      cell = if runs_east { eastward(game, street.first) } else { southward(game, street.first) }
+      expect thawed.has(cell.trim()) == open.has(street)
+    }
+
+    best = Firm.all.map(firm => survey.survey(game, firm).max_by(found => found.gain))
+    game.play_round(best.filter_map(chosen => lowest_bid(try chosen?.pipe)))
+  }
 }
