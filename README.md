@@ -28,9 +28,10 @@ In town 1, type `survey`, and then `bid D3 D4 wide 45`. This is part of what you
     4 (oo)   *4  (ooo)  *3    +   .... (YY)  ....   +    *3    +    *4    +
 
 `[###]` is the yard with all three boilers. `o` is a cold house, and a letter is a house that firm
-warms. Dots are thawed streets, and `*3` is three layers of frost. `║Y2↓` is your wide pipe, with two
-loads going south, and `║y2↓` is the same pipe once it's lagged. The commands are `bid`, `pass`,
-`survey`, `forecast`, `map`, `ledger`, `help` and `quit`, or their first letters, and `lag`.
+warms. `....` and `:` are thawed streets, and `*3` is three layers of frost. `║Y2↓` is your wide
+pipe, with two loads going south, and `║y2↓` is the same pipe once it's lagged. The commands are
+`bid`, `pass`, `survey`, `forecast`, `map`, `ledger`, `help` and `quit`, or their first letters, and
+`lag`. Both `map` and `help` give the map's key.
 
 ## A round
 The forecast lists the cold snaps: round 3 or 4, 6 or 7, 9 or 10, and 11 and 12. The rest are mild.

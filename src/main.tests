@@ -116,7 +116,7 @@ test "a street can't be dug twice" with scenarios {
 test "help and the map can be shown again, and quit stops the reading" with scenarios {
   with_tool(() => {
     output = played("help\nmap\nquit\npass\n")
-    expect output.count("The richest firm wins.") == 2 and output.count("the boiler yard") == 2
+    expect output.count("The richest firm wins.") == 2 and output.count("the boiler yard") == 3
     expect output.ends_with("You leave town before the thaw.\n")
   })
 }

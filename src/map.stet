@@ -9,9 +9,9 @@ const street_width = 6
 
 pub const key = [
   "[###] the boiler yard     (YEo) three houses: warmed by You, by Ember, and cold",
-  "....  thawed: dig here    ─E4→─ Ember's narrow pipe, carrying 4 loads east",
-  " *3   3 layers of frost   ══F══ Flint's wide pipe, carrying nothing",
-  "                          ─y2→─ a lagged pipe, with its owner in lower case",
+  "....  a thawed street     ─E4→─ Ember's narrow pipe, carrying 4 loads east",
+  "  :   a thawed street     ══F══ Flint's wide pipe, carrying nothing",
+  " *3   3 layers of frost   ─y2→─ a lagged pipe, with its owner in lower case",
 ]
 
 pub fn draw(game: Game) -> List<Text> {

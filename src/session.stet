@@ -22,7 +22,7 @@ pub fn Session.new(town_number: Int) -> Session {
 pub fn Session.is_over(self) -> Bool { @has_quit or @game.is_over() }
 
 pub fn Session.opening(self) -> Text {
-  "{help()}\n\n{@map_with_key()}\n\n{reports.forecast(@game)}"
+  "{help_with_key()}\n\n{@drawn_map()}\n\n{reports.forecast(@game)}"
 }
 
 pub fn Session.prompt(self) -> Text {
@@ -69,7 +69,7 @@ pub fn Session.respond(edit self, line: Str) -> Text {
     :forecast => reports.forecast(@game)
     :map => @map_with_key()
     :ledger => reports.ledger(@game)
-    :help => help()
+    :help => help_with_key()
     :quit => {
       @has_quit = true
       "You leave town before the thaw."
@@ -144,6 +144,8 @@ fn explain_lag(refusal: LagRefusal, lag: Lag, game: Game) -> Text {
     :unaffordable => "Lagging costs {lagging_price}, and you have only {game.coins(:you)}."
   }
 }
+
+fn help_with_key() -> Text { "{help()}\n\n{map.key.join("\n")}" }
 
 fn help() -> Text {
   (narrow, wide) = (Gauge.narrow, Gauge.wide)
