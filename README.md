@@ -106,6 +106,12 @@ by houses named, most first.
 - A rival's survey covers every pipe that it could legally lay or lag. It shortlists only trenches
   that it rates above their list price, but that it then bids from that shortlist is only tested. It
   lags a pipe only if it estimates more than 10 coins back over the snaps that are left.
+- The houses that your survey names exist, and the trench alone would leave them cold in this round.
+  In some weather that's still to come, they'd be cold if nobody dug. That no other next pipe would
+  warm them, and that the survey finds and counts houses by its rule, is only tested.
+- Your survey picks only pipes that you could lay, and that by its figures earn something or name
+  houses. If it finds houses for any pipe that you could lay, that street has a row that names them,
+  at the same price or less. Sorting and printing the rows is only tested.
 - A pass, a legal bid or a legal lag plays exactly one round, and any other line leaves the game as
   it was. A bid with a second choice is legal just when each of the two is. Each rival is asked for
   its move in every round. That each firm's move then reaches the round unchanged is only tested.
@@ -122,16 +128,16 @@ by houses named, most first.
 - They cover the game's state, from a command that has been read to the end of its round.
 - They take the prices, capacities and other numbers from the code's own constants.
 - Once its bids are in, a round is proved to end, but not that its sums of coins can't overflow.
-  Choosing the rivals' moves and printing aren't proved to end or never to crash. The other rules are
-  proved for the rounds that do finish, and any arithmetic or index that isn't proved safe is
-  checked at run time.
+  Surveys, choosing the rivals' moves and printing aren't proved to end or never to crash. The other
+  rules are proved for the rounds and surveys that do finish, and any arithmetic or index that isn't
+  proved safe is checked at run time.
 - They suppose that memory doesn't run out, and rely on the claims of Stet's own libraries.
 
 ## What's only tested
 - That the firms take turns at sending steam, and which of two equally cheap houses comes first.
 - That the numbers are the ones given above, the frost at the start, and that there are 12 rounds.
-- The figures in a survey, and which rows you're shown. src/prospects.tests compares the rows, their
-  order and their houses with a model that tries every next pipe, in each round of 12 games.
+- The rest of a survey's figures and rows. src/prospects.tests compares the trench rows, their order
+  and their houses with a model that tries every next pipe, in each round of 12 games.
   test/survey_time.py checks that three surveys take under a second each.
 - That a town and its moves go on playing the same game. test/replays.py has 41 on record.
 - The rivals' ratings and estimates, their count of the snaps that are left, and that they choose to

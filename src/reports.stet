@@ -6,7 +6,7 @@ import ./game { Game, Round }
 import ./grid { junction_name }
 import ./pipes { Pipe, lagging_price }
 import ./prospects { Prospect, best_prospect }
-import ./survey { Estimate, LagEstimate }
+import ./survey { Estimate, LagEstimate, can_lay }
 
 pub fn forecast(game: Game) -> Text {
   rounds = game.town.forecast.snaps.map(round => "{round}").join(", ")
@@ -119,6 +119,26 @@ pub fn trenches(game: Game) -> Text {
 
 // A wide pipe is left out if a narrow one would do the same.
 fn useful_trenches(game: Game) -> List<TrenchRow> {
+  // Each row is for a pipe that the player can lay, and that earns something or names its houses.
+  claim every row in result {
+    row.pipe.owner == :you
+      and can_lay(game, row.pipe)
+      and row.figures.prospect == best_prospect(game, row.pipe)
+      and (row.figures.gain > 0 or row.figures.prospect is not none)
+  }
+
+  // If any such pipe opens the way to houses, its street has a row that names them, at no more
+  // cost.
+  claim every pipe: Pipe {
+    if pipe.owner == :you and can_lay(game, pipe) and best_prospect(game, pipe) is some(prospect) {
+      any row in result {
+        row.pipe.street == pipe.street
+          and row.pipe.gauge.price <= pipe.gauge.price
+          and row.figures.prospect == prospect
+      }
+    }
+  }
+
   rows = survey.survey(game, :you).map(estimate => trench_row(game, estimate))
   rows.filter(row => {
     if rows.any(other => is_cheaper_twin(other, row)) { return false }

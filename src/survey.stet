@@ -156,6 +156,11 @@ fn estimate(game: Game, now: Outlook, pipe: Pipe) -> Estimate {
 fn horizon(game: Game) -> Int { min(deepest_frost, game.rounds_left() - 1) }
 
 pub fn outlook(game: Game, pipes: [Pipe]) -> Outlook {
+  claim result.flows.size == Weather.all.size
+  claim every weather: Weather {
+    result.flow_in(weather) == route_steam(game.town, pipes, game.order(), weather)
+  }
+
   flows = Weather.all.map(weather => route_steam(game.town, pipes, game.order(), weather))
   var ground = game.ground, grounds = List<Ground>()
   for weather in game.weather_ahead()[..horizon(game)] {
