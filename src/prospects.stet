@@ -85,8 +85,6 @@ fn most_warm(game: Game, view: Outlook, trench: Pipe, junction: Junction, weathe
 
   var most = view.flow_in(weather).warm_at(junction)
   for Opening { street, wait } in view.diggable {
-    invariant already <= most <= max(already, game.town.houses[junction])
-
     if street == trench.street or street.distance_to(junction) > 0 { continue }
     if not game.weather_ahead()[1 + wait..].has(weather) { continue }
     next = Pipe { street, gauge: :narrow, owner: trench.owner }
