@@ -3,9 +3,9 @@ import server/scenarios { run_command }
 
 fn with_tool(scene: fn()) { scenarios.run(main, autostart: false, scene) }
 
-// What the program prints for these lines in town 1.
-fn played(input: Str) -> Text {
-  run = run_command("--town 1", input: input)
+// What the program prints for these lines.
+fn played(input: Str, town: Int = 1) -> Text {
+  run = run_command("--town {town}", input: input)
   expect run.exit_code == 0 and run.stderr == ""
   run.stdout
 }
@@ -139,8 +139,30 @@ test "the game ends by itself after the last round" with scenarios {
 test "town 3 ends as it always has, if the player passes" with scenarios {
   set_time_limit(120s)
   with_tool(() => {
-    expect run_command("--town 3", input: "pass\n".repeat(12)).stdout
-      .ends_with("\nSpring has come. Flint wins with 1,224 coins.\n")
+    output = played("pass\n".repeat(12), town: 3)
+    expect output.ends_with("\nSpring has come. Flint wins with 1,224 coins.\n")
+
+    // The Total adds up Warm too, so that can be more than the town's 42 houses.
+    expect output.contains(
+      "\nTotal      80     620      0      80    1311    275      79    1400    236\n"
+    )
+  })
+}
+
+test "Flint may dig at a loss, to harm the others" with scenarios {
+  set_time_limit(120s)
+  with_tool(() => {
+    output = played("pass\n".repeat(12), town: 192)
+    last_round = output.cut_text("Round 12 of 12").1 else panic("there are 12 rounds")
+    expect last_round.contains("\nFlint laid a narrow pipe in C3-C4 for 20.\n")
+    expect last_round.lines()
+      .any(line => line.starts_with("Flint ") and line.ends_with(" 213   1117"))
+  })
+}
+
+test "a question mark gives the help, and doesn't use up the round" with scenarios {
+  with_tool(() => {
+    expect played("?\n") == played("help\n") and played("?\n").count("Round 1 of 12") == 2
   })
 }
 

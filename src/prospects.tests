@@ -81,6 +81,37 @@ test "town 1's first survey names the houses beyond each of the yard's streets" 
   expect named(rows, "C3-D3") == "1 house at B3" and named(rows, "D3-D4") == "1 house at D5"
 }
 
+test "trenches that tie go in reading order" {
+  expect rows_after(469, 7).map(row => Text(row[..5]))
+    == ["A4-B4", "D5-E5", "D1-E1", "C2-D2", "B4-B5"]
+  expect rows_after(29, 4).last_items(3) == [
+    "C2-D2 narrow 20 0 0 0 3 2 houses at B2",
+    "C2-C3 narrow 20 0 0 0 3 2 houses at B2",
+    "B3-C3 narrow 20 0 0 0 5 2 houses at B2",
+  ]
+}
+
+test "pipes that gain the same from lagging go in the order in which they were laid" {
+  var session = Session.new(21)
+  for line in ["bid D3 E3 wide 60", "bid E3 E4 26", "bid E2 E3 50"] { _ = session.respond(line) }
+  expect session.respond("survey").contains("""
+    Lag    Price  You  Rivals
+    D3-E3     10  +14      +2
+    E3-E4     10   +6       0
+    E2-E3     10   +6       0
+    """)
+}
+
+test "Traffic is 0 if no steam would reach the end that's nearer the yard" {
+  // E4 has steam, but E3 has none.
+  expect rows_after(268, 2).last() == "E3-E4 narrow 20 0 0 0 0 1 house at E2"
+}
+
+test "Traffic counts outward from the yard, even if the steam would run the other way" {
+  // The steam would run west, and the houses that count are north and east of E2.
+  expect rows_after(215, 2).has("D2-E2 narrow 20 +8 +14 0 3 1 house at D1")
+}
+
 // The rest of this file is a slow model of the README's rule, which tries every next pipe in town.
 // It shares only the steam and the thaw with the survey.
 
