@@ -5,6 +5,13 @@ import ./pipes { Pipe }
 // An offer to lay a pipe, which is always laid bare. The bidder is the pipe's owner.
 pub data Bid { pipe: Pipe, price: Int } where not pipe.is_lagged
 
+pub fn lowest_bid(pipe: Pipe) -> Bid {
+  require not pipe.is_lagged
+  claim result.pipe == pipe and result.price == pipe.gauge.price
+
+  Bid { pipe, price: pipe.gauge.price }
+}
+
 pub spec fn is_one_per_firm(bids: [Bid]) -> Bool {
   every j in 0..bids.size {
     every i in 0..j { bids[i].pipe.owner != bids[j].pipe.owner }

@@ -1,12 +1,12 @@
 // The state of a game, and the one way that it changes: by playing a round.
-import ./auction { Bid, is_one_per_firm }
+import ./auction { Bid, is_one_per_firm, lowest_bid }
 import ./firms { Firm, Order, firm_count }
 import ./flow { Flow }
 import ./grid { Street }
 import ./ground { Frost, Ground }
 import ./ledger { Ledger, income, records, tolls_cancel_out, trade }
 import ./dispatch
-import ./pipes { Lag, Pipe, after_lagging, lagging_price }
+import ./pipes { Lag, Pipe, after_lagging, lagging_price, possible_pipes }
 import ./town { Town }
 import ./weather { Weather }
 
@@ -124,6 +124,20 @@ pub fn Game.refusal(self, bid: Bid) -> Refusal? {
   none
 }
 
+// The pipe's owner could bid its list price for it.
+pub spec fn Game.can_lay(self, pipe: Pipe) -> Bool {
+  not pipe.is_lagged and @allows(lowest_bid(pipe))
+}
+
+pub fn Game.legal_pipes(self, firm: Firm) -> List<Pipe> {
+  claim every pipe in result { pipe.owner == firm and @can_lay(pipe) }
+  claim every pipe: Pipe {
+    if pipe.owner == firm and @can_lay(pipe) { result.has(pipe) }
+  }
+
+  possible_pipes(firm).filter(pipe => @refusal(lowest_bid(pipe)) is none)
+}
+
 // The street has a bare pipe that's the firm's own, and the firm has 10 coins.
 pub spec fn Game.allows_lag(self, lag: Lag) -> Bool {
   @coins(lag.firm) >= 10 and any pipe in @pipes {
@@ -139,6 +153,15 @@ pub fn Game.lag_refusal(self, lag: Lag) -> LagRefusal? {
   if pipe.is_lagged { return :already_lagged }
   if @coins(lag.firm) < lagging_price { return :unaffordable }
   none
+}
+
+pub fn Game.legal_lags(self, firm: Firm) -> List<Lag> {
+  claim every lag in result { lag.firm == firm and @allows_lag(lag) }
+  claim every lag: Lag {
+    if lag.firm == firm and @allows_lag(lag) { result.has(lag) }
+  }
+
+  @pipes.map(pipe => Lag { street: pipe.street, firm }).filter(lag => @lag_refusal(lag) is none)
 }
 
 // The move is this firm's, and it's legal.

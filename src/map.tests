@@ -1,6 +1,7 @@
+import ./auction { lowest_bid }
 import ./firms { Firm }
 import ./helpers { lag, pipe, town_with }
-import ./survey { lowest_bid }
+import ./survey
 import ./town { Town }
 
 test "the map shows houses, pipes, steam and frost" {

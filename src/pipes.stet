@@ -10,6 +10,20 @@ pub table Gauge | capacity: Int | price: Int {
 
 pub data Pipe { street: Street, gauge: Gauge, owner: Firm, is_lagged: Bool = false }
 
+// Every bare pipe that the firm might have, in reading order, with narrow before wide.
+pub fn possible_pipes(firm: Firm) -> List<Pipe> {
+  claim every pipe: Pipe {
+    result.has(pipe) == (pipe.owner == firm and not pipe.is_lagged)
+  }
+
+  var found = List<Pipe>()
+  for street in grid.streets {
+    for gauge in Gauge.all { found.push(Pipe { street, gauge, owner: firm }) }
+  }
+
+  found
+}
+
 // A firm's order to lag the pipe in a street.
 pub data Lag { street: Street, firm: Firm }
 

@@ -1,5 +1,5 @@
 import random
-import ./auction { Bid }
+import ./auction { Bid, lowest_bid }
 import ./dispatch { route_steam }
 import ./firms { Firm }
 import ./flow { Flow }
@@ -8,7 +8,7 @@ import ./grid { Junction, Street, junction_name }
 import ./pipes { Lag, Pipe }
 import ./reports
 import ./session { Session }
-import ./survey { lowest_bid }
+import ./survey
 import ./town { Town }
 import ./weather { Weather }
 

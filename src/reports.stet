@@ -6,7 +6,7 @@ import ./game { Game, Round }
 import ./grid { junction_name }
 import ./pipes { Pipe, lagging_price }
 import ./prospects { Prospect, best_prospect }
-import ./survey { Estimate, LagEstimate, can_lay }
+import ./survey { Estimate, LagEstimate }
 
 pub fn forecast(game: Game) -> Text {
   rounds = game.town.forecast.snaps.map(round => "{round}").join(", ")
@@ -122,7 +122,7 @@ fn useful_trenches(game: Game) -> List<TrenchRow> {
   // Each row is for a pipe that the player can lay, and that earns something or names its houses.
   claim every row in result {
     row.pipe.owner == :you
-      and can_lay(game, row.pipe)
+      and game.can_lay(row.pipe)
       and row.figures.prospect == best_prospect(game, row.pipe)
       and (row.figures.gain > 0 or row.figures.prospect is not none)
   }
@@ -130,7 +130,7 @@ fn useful_trenches(game: Game) -> List<TrenchRow> {
   // If any such pipe opens the way to houses, its street has a row that names them, at no more
   // cost.
   claim every pipe: Pipe {
-    if pipe.owner == :you and can_lay(game, pipe) and best_prospect(game, pipe) is some(prospect) {
+    if pipe.owner == :you and game.can_lay(pipe) and best_prospect(game, pipe) is some(prospect) {
       any row in result {
         row.pipe.street == pipe.street
           and row.pipe.gauge.price <= pipe.gauge.price

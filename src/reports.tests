@@ -1,5 +1,5 @@
 import random
-import ./auction { Bid }
+import ./auction { Bid, lowest_bid }
 import ./grid { Street }
 import ./helpers { lag, pipe, town_with, with_snaps }
 import ./session { Session }
@@ -39,7 +39,7 @@ fn after_second_choice(offer: Int, second: Str) -> Game {
     price,
   })
 
-  game.play_round(bids, second_choice: survey.lowest_bid(pipe(second, :you, :wide)))
+  game.play_round(bids, second_choice: lowest_bid(pipe(second, :you, :wide)))
   game
 }
 
@@ -112,7 +112,7 @@ test "the survey leaves out a trench that only leads somewhere, once it's too la
 test "the survey offers no houses behind a street that stays frozen until spring" {
   var game = Game.new(town_with([("C3", 1), ("A3", 3)]))
   while game.rounds_left() > 3 { game.play_round([]) }
-  game.play_round([survey.lowest_bid(pipe("C3-D3", :you))])
+  game.play_round([lowest_bid(pipe("C3-D3", :you))])
 
   // B3-C3 can be dug now, but A3-B3 would still have two layers of frost in the last round.
   expect trenches(game).starts_with("No trench")
@@ -159,15 +159,15 @@ test "a survey lists each useful outcome of a street once, with the cheapest pip
 
     digger = Firm.all[rng.below(3)]
     earners = survey.survey(game, digger).filter(found => found.gain > 0)
-    game.play_round([rng.choice(earners)].filter_map(chosen => survey.lowest_bid(try chosen?.pipe)))
+    game.play_round([rng.choice(earners)].filter_map(chosen => lowest_bid(try chosen?.pipe)))
   }
 }
 
 // It's round 4, so the order is You, Ember, Flint. D4 has two houses, and D5 has three.
 fn two_pipes_south(snaps: [Int]) -> Game {
   var game = Game.new(with_snaps(town_with([("D4", 2), ("D5", 3)]), snaps))
-  game.play_round([survey.lowest_bid(pipe("D3-D4", :you))])
-  game.play_round([survey.lowest_bid(pipe("D4-D5", :ember))])
+  game.play_round([lowest_bid(pipe("D3-D4", :you))])
+  game.play_round([lowest_bid(pipe("D4-D5", :ember))])
   game.play_round([])
   game
 }
@@ -183,7 +183,7 @@ test "the survey shows what lagging would earn in a snap, whatever this round's 
 
 test "the survey lists the best lagging first, and none that's idle or done" {
   var game = Game.new(town_with([("C3", 1), ("D4", 3)]))
-  for name in ["C3-D3", "D3-E3", "D3-D4"] { game.play_round([survey.lowest_bid(pipe(name, :you))]) }
+  for name in ["C3-D3", "D3-E3", "D3-D4"] { game.play_round([lowest_bid(pipe(name, :you))]) }
   expect streets_to_lag(game) == ["D3-D4", "C3-D3"]
 
   game.play_round([], [lag("D3-D4", :you)])

@@ -1,11 +1,11 @@
 // How the computer's firms choose their moves. They see the same map and forecast as the player,
 // and never anybody's move. Their guess at the houses that a trench opens up is rougher.
 import random
-import ./auction { Bid }
+import ./auction { Bid, lowest_bid }
 import ./firms { Firm }
 import ./game { Game, Move }
 import ./pipes { Gauge, Pipe, Tariff, lagging_price }
-import ./survey { Estimate, LagEstimate, Lead, can_lay, lowest_bid }
+import ./survey { Estimate, LagEstimate, Lead }
 
 // Each of these is a percentage.
 // - hope: how much of the future business the firm expects to get.
@@ -85,7 +85,7 @@ fn may_be_contested(game: Game, pipe: Pipe) -> Bool {
 
 // The trenches that are nearly as good as the best, each with the gauge that suits it.
 fn shortlist(game: Game, firm: Firm, temper: Temper) -> List<Estimate> {
-  claim every choice in result { choice.pipe.owner == firm and can_lay(game, choice.pipe) }
+  claim every choice in result { choice.pipe.owner == firm and game.can_lay(choice.pipe) }
 
   // A trench that would only break even isn't worth digging.
   claim every choice in result { worth(choice, temper, game.rounds_left()) > 0 }

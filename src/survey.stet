@@ -1,7 +1,6 @@
 // Estimates what a trench would earn and open up, or what lagging would earn, by trying it on a
 // copy of the town. It supposes that nobody else digs or lags, and sees only the map and the
 // forecast.
-import ./auction { Bid }
 import ./dispatch { boiler_steam, route_steam }
 import ./firms { Firm, firm_count }
 import ./flow { Flow, Line }
@@ -9,7 +8,7 @@ import ./game { Game }
 import ./grid { Junction, Street, distance }
 import ./ground { Ground, deepest_frost }
 import ./ledger { Ledger }
-import ./pipes { Gauge, Lag, Pipe, after_lagging }
+import ./pipes { Lag, Pipe, after_lagging }
 import ./routes { Route }
 import ./town { yard }
 import ./weather { Weather }
@@ -48,23 +47,19 @@ fn Outlook.opens(self, street: Street) -> Bool {
 
 pub fn Outlook.flow_in(self, weather: Weather) -> read Flow { @flows[Int(weather)] }
 
-pub spec fn can_lay(game: Game, pipe: Pipe) -> Bool {
-  not pipe.is_lagged and game.allows(lowest_bid(pipe))
-}
-
 // Estimates every pipe that the firm could lay now.
 pub fn survey(game: Game, firm: Firm) -> List<Estimate> {
-  claim every estimate in result { estimate.pipe.owner == firm and can_lay(game, estimate.pipe) }
+  claim every estimate in result { estimate.pipe.owner == firm and game.can_lay(estimate.pipe) }
 
   // A rival picks from these, so it would never bid on a trench that was left out.
   claim every pipe: Pipe {
-    if pipe.owner == firm and can_lay(game, pipe) {
+    if pipe.owner == firm and game.can_lay(pipe) {
       any estimate in result { estimate.pipe == pipe }
     }
   }
 
   now = outlook(game, game.pipes)
-  legal_pipes(game, firm).map(pipe => estimate(game, now, pipe))
+  game.legal_pipes(firm).map(pipe => estimate(game, now, pipe))
 }
 
 // Estimates the lagging of every pipe that the firm could lag now.
@@ -77,18 +72,7 @@ pub fn survey_lagging(game: Game, firm: Firm) -> List<LagEstimate> {
   }
 
   now = route_steam(game.town, game.pipes, game.order(), :snap)
-  legal_lags(game, firm).map(lag => estimate_lagging(game, now, lag))
-}
-
-fn legal_lags(game: Game, firm: Firm) -> List<Lag> {
-  claim every lag in result { lag.firm == firm and game.allows_lag(lag) }
-  claim every lag: Lag {
-    if lag.firm == firm and game.allows_lag(lag) { result.has(lag) }
-  }
-
-  game.pipes
-    .map(pipe => Lag { street: pipe.street, firm })
-    .filter(lag => game.lag_refusal(lag) is none)
+  game.legal_lags(firm).map(lag => estimate_lagging(game, now, lag))
 }
 
 fn estimate_lagging(game: Game, now: Flow, lag: Lag) -> LagEstimate {
@@ -98,35 +82,6 @@ fn estimate_lagging(game: Game, now: Flow, lag: Lag) -> LagEstimate {
   gains = Firm.all.map(firm => earnings(then, firm) - earnings(now, firm))
   own = gains[Int(lag.firm)]
   LagEstimate { lag, gain: own, others_gain: gains.sum() - own }
-}
-
-fn legal_pipes(game: Game, firm: Firm) -> List<Pipe> {
-  claim every pipe in result { pipe.owner == firm and can_lay(game, pipe) }
-  claim every pipe: Pipe {
-    if pipe.owner == firm and can_lay(game, pipe) { result.has(pipe) }
-  }
-
-  possible_pipes(firm).filter(pipe => game.refusal(lowest_bid(pipe)) is none)
-}
-
-fn possible_pipes(firm: Firm) -> List<Pipe> {
-  claim every pipe: Pipe {
-    result.has(pipe) == (pipe.owner == firm and not pipe.is_lagged)
-  }
-
-  var found = List<Pipe>()
-  for street in grid.streets {
-    for gauge in Gauge.all { found.push(Pipe { street, gauge, owner: firm }) }
-  }
-
-  found
-}
-
-pub fn lowest_bid(pipe: Pipe) -> Bid {
-  require not pipe.is_lagged
-  claim result.pipe == pipe and result.price == pipe.gauge.price
-
-  Bid { pipe, price: pipe.gauge.price }
 }
 
 fn estimate(game: Game, now: Outlook, pipe: Pipe) -> Estimate {

@@ -1,4 +1,5 @@
 import random
+import ./auction { Bid, lowest_bid }
 import ./helpers { at, pipe, town_with, with_snaps }
 import ./town { Town }
 
