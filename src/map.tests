@@ -1,7 +1,7 @@
 import ./auction { lowest_bid }
+import ./estimates { estimate_trenches }
 import ./firms { Firm }
 import ./helpers { lag, pipe, town_with }
-import ./survey
 import ./town { Town }
 
 test "the map shows houses, pipes, steam and frost" {
@@ -46,7 +46,7 @@ test "a street can be dug just when the key calls its mark thawed" {
       expect thawed.has(cell.trim()) == open.has(street)
     }
 
-    best = Firm.all.map(firm => survey.survey(game, firm).max_by(found => found.gain))
+    best = Firm.all.map(firm => estimate_trenches(game, firm).max_by(found => found.gain))
     game.play_round(best.filter_map(chosen => lowest_bid(try chosen?.pipe)))
   }
 }

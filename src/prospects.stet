@@ -1,11 +1,11 @@
 // Finds the houses that a trench opens the way to, for the player's survey. It lays each pipe that
 // could follow, with the trench and without it, and counts the houses that the steam then warms.
 import ./dispatch { route_steam }
+import ./estimates { Opening, Outlook, outlook }
 import ./flow { Flow }
 import ./game { Game }
 import ./grid { Junction }
 import ./pipes { Pipe }
-import ./survey { Opening, Outlook, outlook }
 import ./weather { Weather }
 
 // Houses at one junction that can be warmed with a trench, and can't without it.

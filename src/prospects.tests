@@ -1,6 +1,7 @@
 import random
 import ./auction { Bid, lowest_bid }
 import ./dispatch { route_steam }
+import ./estimates { estimate_lags, estimate_trenches }
 import ./firms { Firm }
 import ./flow { Flow }
 import ./game { Game }
@@ -8,7 +9,6 @@ import ./grid { Junction, Street, junction_name }
 import ./pipes { Lag, Pipe }
 import ./reports
 import ./session { Session }
-import ./survey
 import ./town { Town }
 import ./weather { Weather }
 
@@ -177,7 +177,7 @@ fn with_sign(gain: Int) -> Text { "{if gain > 0 { "+" } else { "" }}{gain}" }
 fn modeled_rows(game: Game) -> List<Text> {
   idle = futures(game, [])
   var seen = Set<(Street, Text)>(), rows = List<(Int, Int, Text)>()
-  for found in survey.survey(game, :you).sorted_by(found => {
+  for found in estimate_trenches(game, :you).sorted_by(found => {
     (found.pipe.street.first, found.pipe.street.second, found.pipe.gauge.price)
   }) {
     Pipe { street, gauge, .. } = found.pipe
@@ -195,13 +195,13 @@ fn modeled_rows(game: Game) -> List<Text> {
 fn play_at_random(edit game: Game, edit rng: random.Rng) {
   var bids = List<Bid>(), lags = List<Lag>()
   for firm in Firm.all {
-    if rng.below(5) == 0 and rng.choice(survey.survey_lagging(game, firm)) is some(chosen) {
+    if rng.below(5) == 0 and rng.choice(estimate_lags(game, firm)) is some(chosen) {
       lags.push(chosen.lag)
       continue
     }
 
     is_careless = rng.below(4) == 0
-    choices = survey.survey(game, firm).filter(found => is_careless or found.gain > 0)
+    choices = estimate_trenches(game, firm).filter(found => is_careless or found.gain > 0)
     if rng.choice(choices) is some(chosen) { bids.push(lowest_bid(chosen.pipe)) }
   }
 

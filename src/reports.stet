@@ -1,12 +1,12 @@
 // The tables and sentences that tell the player how things stand.
 import unicode { Align }
 import ./auction { Bid }
+import ./estimates { Estimate, LagEstimate, estimate_lags, estimate_trenches }
 import ./firms { Firm }
 import ./game { Game, Round }
 import ./grid { junction_name }
 import ./pipes { Pipe, lagging_price }
 import ./prospects { Prospect, best_prospect }
-import ./survey { Estimate, LagEstimate }
 
 pub fn forecast(game: Game) -> Text {
   rounds = game.town.forecast.snaps.map(round => "{round}").join(", ")
@@ -139,7 +139,7 @@ fn useful_trenches(game: Game) -> List<TrenchRow> {
     }
   }
 
-  rows = survey.survey(game, :you).map(estimate => trench_row(game, estimate))
+  rows = estimate_trenches(game, :you).map(estimate => trench_row(game, estimate))
   rows.filter(row => {
     if rows.any(other => is_cheaper_twin(other, row)) { return false }
     row.figures.gain > 0 or row.figures.prospect is not none
@@ -178,7 +178,7 @@ fn describe_prospect(prospect: Prospect) -> Text {
 // The pipes that would earn the player more in a snap if they were lagged, with the best first.
 pub fn lagging(game: Game) -> Text {
   snaps = "Cold snaps left, counting this round: {game.snaps_left()}."
-  useful = survey.survey_lagging(game, :you).filter(estimate => estimate.gain > 0)
+  useful = estimate_lags(game, :you).filter(estimate => estimate.gain > 0)
   if useful.is_empty() {
     return "No pipe that you could lag now would earn you more in a snap.\n{snaps}"
   }

@@ -140,7 +140,7 @@ test "a survey lists each useful outcome of a street once, with the cheapest pip
   seed = each(1..=20)
   var game = Game.new(Town.generate(seed)), rng = random.new(seed)
   while not game.is_over() {
-    useful = survey.survey(game, :you)
+    useful = estimate_trenches(game, :you)
       .map(found => trench_row(game, found))
       .filter(row => row.figures.gain > 0 or row.figures.prospect is not none)
     var cheapest = Map<(Street, Text), Text>()
@@ -158,7 +158,7 @@ test "a survey lists each useful outcome of a street once, with the cheapest pip
     expect listed.sorted() == cheapest.values().sorted()
 
     digger = Firm.all[rng.below(3)]
-    earners = survey.survey(game, digger).filter(found => found.gain > 0)
+    earners = estimate_trenches(game, digger).filter(found => found.gain > 0)
     game.play_round([rng.choice(earners)].filter_map(chosen => lowest_bid(try chosen?.pipe)))
   }
 }

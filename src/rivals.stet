@@ -2,10 +2,10 @@
 // and never anybody's move. Their guess at the houses that a trench opens up is rougher.
 import random
 import ./auction { Bid, lowest_bid }
+import ./estimates { Estimate, LagEstimate, Lead, estimate_lags, estimate_trenches }
 import ./firms { Firm }
 import ./game { Game, Move }
 import ./pipes { Gauge, Pipe, Tariff, lagging_price }
-import ./survey { Estimate, LagEstimate, Lead }
 
 // Each of these is a percentage.
 // - hope: how much of the future business the firm expects to get.
@@ -62,7 +62,7 @@ fn best_lagging(game: Game, firm: Firm, temper: Temper) -> LagEstimate? {
   claim if result is some(best) { best.gain * game.snaps_left() > 10 }
 
   snaps = game.snaps_left()
-  survey.survey_lagging(game, firm)
+  estimate_lags(game, firm)
     .filter(
       estimate => estimate.gain * snaps > lagging_price
         and lagging_worth(estimate, temper, snaps) > 0
@@ -91,7 +91,7 @@ fn shortlist(game: Game, firm: Firm, temper: Temper) -> List<Estimate> {
   claim every choice in result { worth(choice, temper, game.rounds_left()) > 0 }
 
   rounds = game.rounds_left()
-  rated = survey.survey(game, firm).map(estimate => (estimate, worth(estimate, temper, rounds)))
+  rated = estimate_trenches(game, firm).map(estimate => (estimate, worth(estimate, temper, rounds)))
   best = rated.map(((_, value)) => value).max() else return []
   rated
     .filter(((estimate, value)) => {

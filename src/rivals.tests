@@ -121,8 +121,9 @@ test "a rival rates a trench by the weather that's still to come" {
   has_snap = each(true, false)
   var game = Game.new(with_snaps(town_with([("E3", 1)]), if has_snap { [12] } else { [] }))
   while game.rounds_left() > 2 { game.play_round([]) }
-  estimate = survey.survey(game, :ember).first_where(found => found.pipe == pipe("D3-E3", :ember))
-    else panic("the survey should cover it")
+  estimate = estimate_trenches(game, :ember)
+      .first_where(found => found.pipe == pipe("D3-E3", :ember))
+    else panic("it should have an estimate")
   expect estimate.gain == 13
   expect worth(estimate, :eager, 2) == 13 + (if has_snap { 17 } else { 13 }) - 20
 }
@@ -152,7 +153,7 @@ test "a rival doesn't lag just to break even" {
   // Ember goes first in round 2, so it would gain 2 in each of five snaps.
   var game = Game.new(with_snaps(town_with([("D4", 1)]), [8, 9, 10, 11, 12]))
   game.play_round([lowest_bid(pipe("D3-D4", :ember))])
-  expect survey.survey_lagging(game, :ember).map(found => found.gain) == [2]
+  expect estimate_lags(game, :ember).map(found => found.gain) == [2]
   expect move_of(game, :ember) is none
 }
 

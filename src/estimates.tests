@@ -4,11 +4,11 @@ import ./helpers { at, pipe, town_with, with_snaps }
 import ./town { Town }
 
 fn estimate_of(game: Game, planned: Pipe) -> Estimate {
-  survey(game, planned.owner).first_where(found => found.pipe == planned)
-    else panic("the survey should cover it")
+  estimate_trenches(game, planned.owner).first_where(found => found.pipe == planned)
+    else panic("it should have an estimate")
 }
 
-test "a survey counts the earnings, and the houses beyond" {
+test "an estimate counts the earnings, and the houses beyond" {
   game = Game.new(town_with([("C3", 3), ("B3", 3)]))
   narrow = estimate_of(game, pipe("C3-D3", :you))
   expect narrow.gain == 13 + 2 * 3 and narrow.others_gain == 2 * 10
@@ -30,7 +30,7 @@ test "what a pipe opens up, it opens for competitors too" {
   expect found.others_lead == Lead { junction: at("B3"), houses: 1, gain: 5 }
 }
 
-test "a survey counts the streets that only this pipe's heat would thaw" {
+test "an estimate counts the streets that only this pipe's heat would thaw" {
   // These are the three more at B3, and two more each at C2 and C4.
   expect estimate_of(Game.new(town_with([("C3", 1)])), pipe("C3-D3", :you)).thaws == 7
 }
@@ -121,7 +121,7 @@ test "You and Rivals go by this round's prices" {
 test "the estimate is what the firm then earns, if nobody else digs" {
   var game = Game.new(Town.generate(each(1..4)))
   for _ in 0..6 {
-    best = survey(game, :you).max_by(found => found.gain) else break
+    best = estimate_trenches(game, :you).max_by(found => found.gain) else break
     var idle = copy game
     idle.play_round([])
     game.play_round([lowest_bid(best.pipe)])
@@ -135,12 +135,12 @@ test "the estimate for competitors is what they then gain or lose between them" 
     var game = Game.new(Town.generate(seed))
     while not game.is_over() {
       idle = rivals_coins_after(game, [])
-      for found in survey(game, :you) {
+      for found in estimate_trenches(game, :you) {
         expect found.others_gain == rivals_coins_after(game, [lowest_bid(found.pipe)]) - idle
         if found.others_gain < 0 { losses += 1 }
       }
 
-      best = Firm.all.map(firm => survey(game, firm).max_by(found => found.gain))
+      best = Firm.all.map(firm => estimate_trenches(game, firm).max_by(found => found.gain))
       game.play_round(best.filter_map(chosen => lowest_bid(try chosen?.pipe)))
     }
   }
@@ -157,7 +157,7 @@ fn rivals_coins_after(take game: Game, bids: [Bid]) -> Int {
 data Future {
   diggable: Set<Street>,  // The streets that can be dug in any of the next four rounds.
   customers: Int,  // The houses that are left cold, at the ends of those streets.
-  is_steady: Bool,  // The changing order didn't change which pipes work, as a survey supposes.
+  is_steady: Bool,  // The changing order didn't change which pipes work, as an estimate supposes.
 }
 
 fn future(take game: Game, bids: [Bid]) -> Future {
@@ -183,12 +183,12 @@ fn future(take game: Game, bids: [Bid]) -> Future {
 
 fn working(flow: Flow) -> List<Bool> { flow.lines.map(line => line.steam > 0) }
 
-test "what a survey says that a trench opens up is what playing on opens up" {
+test "what an estimate says that a trench opens up is what playing on opens up" {
   set_time_limit(120s)
   seed = each(1..=8)
   var game = Game.new(Town.generate(seed)), rng = random.new(seed), compared = 0, unsteady = 0
   while not game.is_over() {
-    estimates = survey(game, Firm.all[rng.below(3)])
+    estimates = estimate_trenches(game, Firm.all[rng.below(3)])
     idle = future(game, [])
     for found in estimates {
       dug = future(game, [lowest_bid(found.pipe)])
@@ -217,7 +217,7 @@ test "in a snap, a lagging's estimate is what the firms then earn, if nobody els
   seed = each(1..=4)
   var game = Game.new(Town.generate(seed)), rng = random.new(seed), compared = 0
   while not game.is_over() {
-    found = Firm.all.flat_map(firm => survey_lagging(game, firm))
+    found = Firm.all.flat_map(firm => estimate_lags(game, firm))
     if game.weather() == :snap {
       var idle = copy game
       idle.play_round([])
@@ -231,7 +231,7 @@ test "in a snap, a lagging's estimate is what the firms then earn, if nobody els
       }
     }
 
-    best = Firm.all.map(firm => survey(game, firm).max_by(trench => trench.gain))
+    best = Firm.all.map(firm => estimate_trenches(game, firm).max_by(trench => trench.gain))
     bids = best.filter_map(chosen => lowest_bid(try chosen?.pipe))
     if rng.below(3) == 0 and rng.choice(found) is some(chosen) {
       game.play_round(bids.filter(bid => bid.pipe.owner != chosen.lag.firm), [chosen.lag])

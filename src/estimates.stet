@@ -1,6 +1,6 @@
 // Estimates what a trench would earn and open up, or what lagging would earn, by trying it on a
 // copy of the town. It supposes that nobody else digs or lags, and sees only the map and the
-// forecast.
+// forecast. Both the player's survey and the rivals start from these estimates.
 import ./dispatch { boiler_steam, route_steam }
 import ./firms { Firm, firm_count }
 import ./flow { Flow, Line }
@@ -48,7 +48,7 @@ fn Outlook.opens(self, street: Street) -> Bool {
 pub fn Outlook.flow_in(self, weather: Weather) -> read Flow { @flows[Int(weather)] }
 
 // Estimates every pipe that the firm could lay now.
-pub fn survey(game: Game, firm: Firm) -> List<Estimate> {
+pub fn estimate_trenches(game: Game, firm: Firm) -> List<Estimate> {
   claim every estimate in result { estimate.pipe.owner == firm and game.can_lay(estimate.pipe) }
 
   // A rival picks from these, so it would never bid on a trench that was left out.
@@ -59,11 +59,11 @@ pub fn survey(game: Game, firm: Firm) -> List<Estimate> {
   }
 
   now = outlook(game, game.pipes)
-  game.legal_pipes(firm).map(pipe => estimate(game, now, pipe))
+  game.legal_pipes(firm).map(pipe => estimate_trench(game, now, pipe))
 }
 
 // Estimates the lagging of every pipe that the firm could lag now.
-pub fn survey_lagging(game: Game, firm: Firm) -> List<LagEstimate> {
+pub fn estimate_lags(game: Game, firm: Firm) -> List<LagEstimate> {
   claim every estimate in result { estimate.lag.firm == firm and game.allows_lag(estimate.lag) }
   claim every lag: Lag {
     if lag.firm == firm and game.allows_lag(lag) {
@@ -72,10 +72,10 @@ pub fn survey_lagging(game: Game, firm: Firm) -> List<LagEstimate> {
   }
 
   now = route_steam(game.town, game.pipes, game.order(), :snap)
-  game.legal_lags(firm).map(lag => estimate_lagging(game, now, lag))
+  game.legal_lags(firm).map(lag => estimate_lag(game, now, lag))
 }
 
-fn estimate_lagging(game: Game, now: Flow, lag: Lag) -> LagEstimate {
+fn estimate_lag(game: Game, now: Flow, lag: Lag) -> LagEstimate {
   claim result.lag == lag
 
   then = route_steam(game.town, after_lagging(game.pipes, [lag]), game.order(), :snap)
@@ -84,7 +84,7 @@ fn estimate_lagging(game: Game, now: Flow, lag: Lag) -> LagEstimate {
   LagEstimate { lag, gain: own, others_gain: gains.sum() - own }
 }
 
-fn estimate(game: Game, now: Outlook, pipe: Pipe) -> Estimate {
+fn estimate_trench(game: Game, now: Outlook, pipe: Pipe) -> Estimate {
   claim result.pipe == pipe
 
   then = outlook(game, game.pipes + [pipe])
@@ -106,7 +106,7 @@ fn estimate(game: Game, now: Outlook, pipe: Pipe) -> Estimate {
   }
 }
 
-// How many rounds after this one a survey looks at: enough for the weakest heat to melt the deepest
+// How many rounds after this one an outlook covers: enough for the weakest heat to melt the deepest
 // frost, unless spring comes first.
 fn horizon(game: Game) -> Int { min(deepest_frost, game.rounds_left() - 1) }
 
