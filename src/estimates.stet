@@ -1,34 +1,28 @@
-// Estimates what a trench would earn and open up, or what lagging would earn, by trying it on a
+// Estimates what a trench would earn and thaw, or what lagging would earn, by trying it on a
 // copy of the town. It supposes that nobody else digs or lags, and sees only the map and the
 // forecast. Both the player's survey and the rivals start from these estimates.
-import ./dispatch { boiler_steam, route_steam }
-import ./firms { Firm, firm_count }
+import ./dispatch { route_steam }
+import ./firms { Firm }
 import ./flow { Flow, Line }
 import ./game { Game }
 import ./grid { Junction, Street, distance }
 import ./ground { Ground, deepest_frost }
 import ./ledger { Ledger }
 import ./pipes { Lag, Pipe, after_lagging }
-import ./routes { Route }
 import ./town { yard }
 import ./weather { Weather }
 
-// Cold houses that one more trench would reach, and roughly what that would earn in an average one
-// of the later rounds. This is the rivals' quick guess, and it can be wrong about which houses and
-// how many. The player is shown a Prospect instead.
-pub data Lead { junction: Junction, houses: Int, gain: Int }
-
-// Gains are in coins, compared with leaving the street alone. The first two are for this round.
+// What a trench would change, compared with leaving the street alone. Gains are in this round's
+// coins. The houses that it leads to are worked out from the two outlooks, in one way for the
+// player's survey and in another for the rivals.
 pub data Estimate {
   pipe: Pipe,
   gain: Int,
   others_gain: Int,
-  winter_gain: Int,  // This adds up all the rounds that are left, by the forecast.
-  others_winter_gain: Int,
-  thaws: Int,          // The empty streets that only this pipe's heat would thaw.
-  traffic: Int,        // The further loads that it might carry once the pipes reach further.
-  lead: Lead?,         // The best that this opens up for the digger.
-  others_lead: Lead?,  // The best that it opens up for a competitor.
+  thaws: Int,            // The empty streets that only this pipe's heat would thaw.
+  traffic: Int,          // The further loads that it might carry once the pipes reach further.
+  now: Frozen<Outlook>,  // This is without the trench, so a round's estimates all share it.
+  then: Outlook,
 }
 
 // What lagging a pipe would change in this round's earnings, if the round were a snap.
@@ -58,7 +52,7 @@ pub fn estimate_trenches(game: Game, firm: Firm) -> List<Estimate> {
     }
   }
 
-  now = outlook(game, game.pipes)
+  now = Frozen.of(outlook(game, game.pipes))
   game.legal_pipes(firm).map(pipe => estimate_trench(game, now, pipe))
 }
 
@@ -84,26 +78,27 @@ fn estimate_lag(game: Game, now: Flow, lag: Lag) -> LagEstimate {
   LagEstimate { lag, gain: own, others_gain: gains.sum() - own }
 }
 
-fn estimate_trench(game: Game, now: Outlook, pipe: Pipe) -> Estimate {
+fn estimate_trench(game: Game, now: Frozen<Outlook>, pipe: Pipe) -> Estimate {
   claim result.pipe == pipe
 
   then = outlook(game, game.pipes + [pipe])
-  firm = pipe.owner
   weather = game.weather()
-  others = Firm.all.filter(other => other != firm)
   Estimate {
     pipe,
-    gain: gain(now, then, firm, weather),
-    others_gain: others.sum(other => gain(now, then, other, weather)),
-    winter_gain: winter_gain(game, now, then, firm),
-    others_winter_gain: others.sum(other => winter_gain(game, now, then, other)),
-    thaws: then.diggable.count(opening => not now.opens(opening.street)),
+    gain: gain(now.value, then, pipe.owner, weather),
+    others_gain: pipe.owner.competitors().sum(other => gain(now.value, then, other, weather)),
+    thaws: then.diggable.count(opening => not now.value.opens(opening.street)),
     traffic: traffic(game, then, then.flow_in(weather).lines[game.pipes.size]),
-    lead: new_lead(game, now, then, firm),
-    others_lead: others
-      .filter_map(other => new_lead(game, now, then, other))
-      .max_by(lead => lead.gain),
+    now,
+    then,
   }
+}
+
+// What the trench would bring a firm in all the rounds that are left, by the forecast.
+pub fn Estimate.winter_gain(self, game: Game, firm: Firm) -> Int {
+  snaps = game.snaps_left()
+  gain(@now.value, @then, firm, :snap) * snaps
+    + gain(@now.value, @then, firm, :mild) * (game.rounds_left() - snaps)
 }
 
 // How many rounds after this one an outlook covers: enough for the weakest heat to melt the deepest
@@ -136,11 +131,6 @@ fn gain(now: Outlook, then: Outlook, firm: Firm, weather: Weather) -> Int {
   earnings(then.flow_in(weather), firm) - earnings(now.flow_in(weather), firm)
 }
 
-fn winter_gain(game: Game, now: Outlook, then: Outlook, firm: Firm) -> Int {
-  snaps = game.snaps_left()
-  gain(now, then, firm, :snap) * snaps + gain(now, then, firm, :mild) * (game.rounds_left() - snaps)
-}
-
 fn earnings(flow: Flow, firm: Firm) -> Int { Ledger.of(flow).account(firm).earnings() }
 
 // Supposes that half of the cold houses that lie straight on will use a pipe, if steam gets to it.
@@ -164,57 +154,6 @@ fn may_thaw_in_time(game: Game, view: Outlook, junction: Junction) -> Bool {
     or view.diggable.any(opening => opening.street.distance_to(junction) == 0)
 }
 
-fn cold_at(game: Game, flow: Flow, junction: Junction) -> Int {
+pub fn cold_at(game: Game, flow: Flow, junction: Junction) -> Int {
   game.town.houses[junction] - flow.warm_at(junction)
-}
-
-// The best lead that's better than any that the firm already had to the same houses.
-fn new_lead(game: Game, now: Outlook, then: Outlook, firm: Firm) -> Lead? {
-  known = leads(game, now, firm)
-  leads(game, then, firm)
-    .filter(lead => not known.any(had => had.junction == lead.junction and had.gain >= lead.gain))
-    .max_by(lead => lead.gain)
-}
-
-// A lead earns only in the kinds of weather that are still to come once its street has thawed.
-fn leads(game: Game, view: Outlook, firm: Firm) -> List<Lead> {
-  later = game.weather_ahead()[1..]
-  reaches = view.flows.map(flow => routes.cheapest_routes(firm, yard, flow.open_hops()))
-  var found = List<Lead>()
-  for Opening { street, wait } in view.diggable {
-    for (from, junction) in [(street.first, street.second), (street.second, street.first)] {
-      var houses = 0, total = 0
-      for at, flow in view.flows {
-        if not later[wait..].has(flow.weather) { continue }
-        route = reaches[at][from] else continue
-        lead = lead_beyond(game, flow, route, street, junction) else continue
-        houses = max(houses, lead.houses)
-        total += lead.gain * later.count(weather => weather == flow.weather)
-      }
-
-      if houses > 0 {
-        found.push(Lead { junction, houses, gain: total / later.size })
-      }
-    }
-  }
-
-  found
-}
-
-// What a bare pipe from the route's end to the junction would earn, in this flow's weather.
-fn lead_beyond(game: Game, flow: Flow, route: Route, street: Street, junction: Junction) -> Lead? {
-  steam = boiler_steam - flow.sent_by(route.firm)
-  houses = loads_that_fit(flow, route, min(cold_at(game, flow, junction), steam))
-  tariff = Pipe { street, gauge: :narrow, owner: route.firm }.tariff(flow.weather)
-  margin = flow.weather.fare - route.cost - tariff.pumping
-  if houses <= 0 or margin <= 0 { return none }
-
-  // The firms take turns, so it should sell a third of these loads, and toll the rest.
-  Lead { junction, houses, gain: houses * (margin + (firm_count - 1) * tariff.toll) / firm_count }
-}
-
-fn loads_that_fit(flow: Flow, route: Route, wanted: Int) -> Int {
-  var loads = wanted
-  for hop in route.hops { loads = min(loads, flow.lines[hop.line].room()) }
-  loads
 }

@@ -1,33 +1,21 @@
 import random
 import ./auction { Bid, lowest_bid }
-import ./helpers { at, pipe, town_with, with_snaps }
+import ./helpers { estimate_of, pipe, town_with, with_snaps }
+import ./rival_guesses { others_guess, own_guess }
 import ./town { Town }
 
-fn estimate_of(game: Game, planned: Pipe) -> Estimate {
-  estimate_trenches(game, planned.owner).first_where(found => found.pipe == planned)
-    else panic("it should have an estimate")
+test "an estimate counts the earnings from sales and from tolls" {
+  found = estimate_of(Game.new(town_with([("C3", 3), ("B3", 3)])), pipe("C3-D3", :you))
+  expect found.gain == 13 + 2 * 3 and found.others_gain == 2 * 10
+
+  // Flint is last in the order, so the others sell to both houses.
+  expect estimate_of(Game.new(town_with([("C3", 2), ("B3", 1)])), pipe("C3-D3", :flint)).gain
+    == 2 * 3
 }
 
-test "an estimate counts the earnings, and the houses beyond" {
-  game = Game.new(town_with([("C3", 3), ("B3", 3)]))
-  narrow = estimate_of(game, pipe("C3-D3", :you))
-  expect narrow.gain == 13 + 2 * 3 and narrow.others_gain == 2 * 10
-  expect narrow.lead == Lead { junction: at("B3"), houses: 2, gain: 12 }
-
-  wide = estimate_of(game, pipe("C3-D3", :you, :wide))
-  expect wide.lead == Lead { junction: at("B3"), houses: 3, gain: 18 }
-}
-
-test "a pipe to an empty junction earns and thaws nothing, but may lead somewhere" {
+test "a pipe to an empty junction earns and thaws nothing" {
   found = estimate_of(Game.new(town_with([("B3", 2)])), pipe("C3-D3", :you))
   expect found.gain == 0 and found.thaws == 0
-  expect found.lead == Lead { junction: at("B3"), houses: 2, gain: 12 }
-}
-
-test "what a pipe opens up, it opens for competitors too" {
-  found = estimate_of(Game.new(town_with([("C3", 2), ("B3", 1)])), pipe("C3-D3", :flint))
-  expect found.gain == 2 * 3
-  expect found.others_lead == Lead { junction: at("B3"), houses: 1, gain: 5 }
 }
 
 test "an estimate counts the streets that only this pipe's heat would thaw" {
@@ -39,15 +27,6 @@ test "the look ahead follows the forecast" {
   // In snaps, the three streets at C3 thaw only with the pipe's heat, and those beyond never do.
   game = Game.new(with_snaps(town_with([("C3", 1)]), [1, 2, 3, 4]))
   expect estimate_of(game, pipe("C3-D3", :you)).thaws == 3
-}
-
-test "the look ahead counts a street that thaws, and then freezes again in a snap" {
-  // The yard thaws B3-C3 by round 3, and it's frozen again from round 4.
-  game = Game.new(with_snaps(town_with([("B3", 2)]), [3, 4]))
-  expect estimate_of(game, pipe("C3-D3", :you)).lead?.junction == at("B3")
-
-  too_cold = Game.new(with_snaps(town_with([("B3", 2)]), [2, 4]))
-  expect estimate_of(too_cold, pipe("C3-D3", :you)).lead is none
 }
 
 test "a wide pipe has room for more of the traffic beyond it" {
@@ -77,40 +56,6 @@ test "near spring, traffic comes only from houses whose streets thaw in time" {
   rounds = each(2, 3, 4)
   while game.rounds_left() > rounds { game.play_round([]) }
   expect estimate_of(game, planned).traffic == 1  // This is half of B3.
-}
-
-test "a firm whose boiler has no steam to spare has no leads" {
-  game = Game.new(Town { houses: [3; grid.junction_count] })
-  laid = grid.streets
-    .filter(street => street.distance_to(yard) <= 1)
-    .map(street => Pipe { street, gauge: :wide, owner: :you })
-  expect not leads(game, outlook(game, [pipe("C3-D3", :you)]), :you).is_empty()
-  expect leads(game, outlook(game, laid), :you).is_empty()
-}
-
-test "houses are no lead for a firm whose tolls would eat the whole fare" {
-  game = Game.new(town_with([("A2", 1), ("A1", 2)]))
-  view = outlook(game, ["C3-D3", "B3-C3", "A3-B3", "A2-A3"].map(name => pipe(name, :flint)))
-  expect leads(game, view, :flint).map(lead => lead.junction) == [at("A1")]
-  expect leads(game, view, :you).is_empty()
-}
-
-test "houses are a lead only if they'd pay in some weather that's still to come" {
-  // Through three of Flint's pipes and one of your own, a load costs 13 if it's mild. In a snap it
-  // costs 21, which is more than a house pays.
-  laid = ["C3-D3", "B3-C3", "A3-B3"].map(name => pipe(name, :flint))
-  town = town_with([("A3", 1), ("A2", 2)])
-
-  // A2-A3 can be dug from round 3, so mild weather before that is no use.
-  (first_snap, has_lead) = each((2, false), (3, false), (4, true))
-  game = Game.new(with_snaps(town, List.filled_by(13 - first_snap, later => first_snap + later)))
-  expect leads(game, outlook(game, laid), :you).any(lead => lead.junction == at("A2")) == has_lead
-}
-
-test "a lead's gain is the average over the weather to come" {
-  // The houses at B3 would bring in 18 in a mild round, and 20 in a snap.
-  game = Game.new(with_snaps(town_with([("C3", 1), ("B3", 3)]), [7, 8, 9, 10, 11, 12]))
-  expect estimate_of(game, pipe("C3-D3", :you)).lead?.gain == (5 * 18 + 6 * 20) / 11
 }
 
 test "You and Rivals go by this round's prices" {
@@ -183,7 +128,7 @@ fn future(take game: Game, bids: [Bid]) -> Future {
 
 fn working(flow: Flow) -> List<Bool> { flow.lines.map(line => line.steam > 0) }
 
-test "what an estimate says that a trench opens up is what playing on opens up" {
+test "a trench's thaws, its traffic and the rivals' guess agree with playing on" {
   set_time_limit(120s)
   seed = each(1..=8)
   var game = Game.new(Town.generate(seed)), rng = random.new(seed), compared = 0, unsteady = 0
@@ -201,8 +146,8 @@ test "what an estimate says that a trench opens up is what playing on opens up" 
       compared += 1
       expect found.thaws == dug.diggable.difference(idle.diggable).size
       if game.rounds_left() <= 4 { expect 2 * found.traffic <= dug.customers }
-      for lead in [found.lead, found.others_lead].filter_map(lead => lead) {
-        expect dug.diggable.any(street => street.distance_to(lead.junction) == 0)
+      for guess in [own_guess(game, found), others_guess(game, found)].filter_map(guess => guess) {
+        expect dug.diggable.any(street => street.distance_to(guess.junction) == 0)
       }
     }
 

@@ -7,6 +7,8 @@ pub table Firm | title: Str | letter: Str {
 
 pub const firm_count = 3
 
+pub fn Firm.competitors(self) -> List<Firm> { Firm.all.filter(other => other != self) }
+
 // The firms in order of precedence, which settles ties.
 pub type Order = [Firm; firm_count] where Firm.all.all(firm => it.has(firm))
 

@@ -1,6 +1,8 @@
 // Short ways for tests to write junctions, streets, pipes and towns.
 import random
+import ./estimates { Estimate, estimate_trenches }
 import ./firms { Firm }
+import ./game { Game }
 import ./grid { Junction, Street }
 import ./pipes { Gauge, Lag, Pipe }
 import ./town { Houses, Town }
@@ -30,6 +32,11 @@ pub fn town_with(blocks: [(Str, Houses)]) -> Town {
 
 pub fn with_snaps(town: Town, snaps: [Int]) -> Town {
   Town { ..town, forecast: Forecast { snaps } }
+}
+
+pub fn estimate_of(game: Game, planned: Pipe) -> Estimate {
+  estimate_trenches(game, planned.owner).first_where(found => found.pipe == planned)
+    else panic("it should have an estimate")
 }
 
 // Pipes of every kind, in some `tenths` of the streets.

@@ -1,11 +1,12 @@
 // How the computer's firms choose their moves. They see the same map and forecast as the player,
-// and never anybody's move. Their guess at the houses that a trench opens up is rougher.
+// and never anybody's move.
 import random
 import ./auction { Bid, lowest_bid }
-import ./estimates { Estimate, LagEstimate, Lead, estimate_lags, estimate_trenches }
+import ./estimates { Estimate, LagEstimate, estimate_lags, estimate_trenches }
 import ./firms { Firm }
 import ./game { Game, Move }
 import ./pipes { Gauge, Pipe, Tariff, lagging_price }
+import ./rival_guesses { RivalGuess, others_guess, own_guess }
 
 // Each of these is a percentage.
 // - hope: how much of the future business the firm expects to get.
@@ -22,6 +23,16 @@ table temper_of(firm: Firm) -> Temper {
   :you   => :even
   :ember => :eager
   :flint => :grasping
+}
+
+// What a rival rates a trench by. Gains are in coins, over all the rounds that are left.
+data Appraisal {
+  pipe: Pipe,
+  winter_gain: Int,
+  others_winter_gain: Int,
+  traffic: Int,
+  own_guess: RivalGuess?,
+  others_guess: RivalGuess?,
 }
 
 // The rounds that it usually takes for the pipes to reach beyond a new one.
@@ -84,36 +95,50 @@ fn may_be_contested(game: Game, pipe: Pipe) -> Bool {
 }
 
 // The trenches that are nearly as good as the best, each with the gauge that suits it.
-fn shortlist(game: Game, firm: Firm, temper: Temper) -> List<Estimate> {
+fn shortlist(game: Game, firm: Firm, temper: Temper) -> List<Appraisal> {
   claim every choice in result { choice.pipe.owner == firm and game.can_lay(choice.pipe) }
 
   // A trench that would only break even isn't worth digging.
   claim every choice in result { worth(choice, temper, game.rounds_left()) > 0 }
 
   rounds = game.rounds_left()
-  rated = estimate_trenches(game, firm).map(estimate => (estimate, worth(estimate, temper, rounds)))
+  rated = estimate_trenches(game, firm)
+    .map(estimate => appraise(game, estimate))
+    .map(trench => (trench, worth(trench, temper, rounds)))
   best = rated.map(((_, value)) => value).max() else return []
   rated
-    .filter(((estimate, value)) => {
+    .filter(((trench, value)) => {
       value > 0
         and value * 100 >= best * temper.standard
-        and not rated.any(other => other.0.pipe.street == estimate.pipe.street and other.1 > value)
+        and not rated.any(other => other.0.pipe.street == trench.pipe.street and other.1 > value)
     })
-    .map(((estimate, _)) => estimate)
+    .map(((trench, _)) => trench)
+}
+
+fn appraise(game: Game, estimate: Estimate) -> Appraisal {
+  firm = estimate.pipe.owner
+  Appraisal {
+    pipe: estimate.pipe,
+    winter_gain: estimate.winter_gain(game, firm),
+    others_winter_gain: firm.competitors().sum(other => estimate.winter_gain(game, other)),
+    traffic: estimate.traffic,
+    own_guess: own_guess(game, estimate),
+    others_guess: others_guess(game, estimate),
+  }
 }
 
 // The coins that a trench should bring in over the remaining rounds, less its price.
-fn worth(estimate: Estimate, temper: Temper, rounds: Int) -> Int {
+fn worth(trench: Appraisal, temper: Temper, rounds: Int) -> Int {
   // A bare pipe's toll is the same in any weather.
-  later_tolls = estimate.traffic * Tariff.mild.toll * max(rounds - traffic_delay, 0)
-  own = estimate.winter_gain + (lead_worth(estimate.lead, rounds) + later_tolls) * temper.hope / 100
-  theirs =
-    estimate.others_winter_gain + lead_worth(estimate.others_lead, rounds) * temper.hope / 100
-  own - theirs * temper.envy / 100 - estimate.pipe.gauge.price
+  later_tolls = trench.traffic * Tariff.mild.toll * max(rounds - traffic_delay, 0)
+  own = trench.winter_gain
+    + (guess_worth(trench.own_guess, rounds) + later_tolls) * temper.hope / 100
+  theirs = trench.others_winter_gain + guess_worth(trench.others_guess, rounds) * temper.hope / 100
+  own - theirs * temper.envy / 100 - trench.pipe.gauge.price
 }
 
-// Following a lead takes another round and another pipe.
-fn lead_worth(lead: Lead?, rounds: Int) -> Int {
-  found = lead else return 0
+// Reaching those houses takes another round and another pipe.
+fn guess_worth(guess: RivalGuess?, rounds: Int) -> Int {
+  found = guess else return 0
   max(found.gain * (rounds - 1) - Gauge.narrow.price, 0)
 }

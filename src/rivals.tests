@@ -1,5 +1,5 @@
 import ./game { bid_in, lag_in, starting_coins }
-import ./helpers { at, lag, pipe, town_with, with_snaps }
+import ./helpers { at, estimate_of, lag, pipe, town_with, with_snaps }
 import ./town { Houses, Town }
 
 fn all_in(game: Game, name: Str, firm: Firm) -> Bid {
@@ -51,38 +51,35 @@ test "a rival varies its street and its price" {
 }
 
 // A narrow pipe that earns 5 in each of 10 rounds, and does nothing else.
-fn plain_estimate() -> Estimate {
-  Estimate {
+fn plain_trench() -> Appraisal {
+  Appraisal {
     pipe: pipe("D3-E3", :ember),
-    gain: 5,
-    others_gain: 0,
     winter_gain: 10 * 5,
     others_winter_gain: 0,
-    thaws: 0,
     traffic: 0,
-    lead: none,
-    others_lead: none,
+    own_guess: none,
+    others_guess: none,
   }
 }
 
-fn worth_to(firm: Firm, estimate: Estimate) -> Int { worth(estimate, temper_of(firm), 10) }
+fn worth_to(firm: Firm, trench: Appraisal) -> Int { worth(trench, temper_of(firm), 10) }
 
 test "Ember hopes for more than Flint from what a trench opens up" {
-  plain = plain_estimate()
+  plain = plain_trench()
   expect worth_to(each(Firm.ember, :flint), plain) == 10 * 5 - 20
 
-  lead = Lead { junction: at("F3"), houses: 3, gain: 18 }
-  for promising in [Estimate { ..plain, lead }, Estimate { ..plain, traffic: 4 }] {
+  guess = RivalGuess { junction: at("F3"), houses: 3, gain: 18 }
+  for promising in [Appraisal { ..plain, own_guess: guess }, Appraisal { ..plain, traffic: 4 }] {
     expect worth_to(:ember, promising) > worth_to(:flint, promising) > worth_to(:flint, plain)
   }
 }
 
 test "only Flint resents what a trench gives its competitors" {
-  plain = plain_estimate()
-  others_lead = Lead { junction: at("F3"), houses: 3, gain: 18 }
+  plain = plain_trench()
+  guess = RivalGuess { junction: at("F3"), houses: 3, gain: 18 }
   for generous in [
-    Estimate { ..plain, others_winter_gain: 10 * 20 },
-    Estimate { ..plain, others_lead },
+    Appraisal { ..plain, others_winter_gain: 10 * 20 },
+    Appraisal { ..plain, others_guess: guess },
   ] {
     expect worth_to(:ember, generous) == worth_to(:ember, plain)
     expect worth_to(:flint, generous) < worth_to(:flint, plain)
@@ -121,11 +118,9 @@ test "a rival rates a trench by the weather that's still to come" {
   has_snap = each(true, false)
   var game = Game.new(with_snaps(town_with([("E3", 1)]), if has_snap { [12] } else { [] }))
   while game.rounds_left() > 2 { game.play_round([]) }
-  estimate = estimate_trenches(game, :ember)
-      .first_where(found => found.pipe == pipe("D3-E3", :ember))
-    else panic("it should have an estimate")
+  estimate = estimate_of(game, pipe("D3-E3", :ember))
   expect estimate.gain == 13
-  expect worth(estimate, :eager, 2) == 13 + (if has_snap { 17 } else { 13 }) - 20
+  expect worth(appraise(game, estimate), :eager, 2) == 13 + (if has_snap { 17 } else { 13 }) - 20
 }
 
 test "a rival that has spent everything passes" {
