@@ -136,8 +136,8 @@ by houses named, most first.
 ## What's only tested
 - That the firms take turns at sending steam, and which of two equally cheap houses comes first.
 - That the numbers are the ones given above, the frost at the start, and that there are 12 rounds.
-- The rest of a survey's figures and rows. src/prospects.tests compares the trench rows, their order
-  and their houses with a model that tries every next pipe, in each round of 12 games.
+- The rest of a survey's figures and rows. src/survey.tests compares the trench rows, their order
+  and their houses with a model that tries every next pipe, in each round of 20 games.
   test/survey_time.py checks that three surveys take under a second each.
 - That a town and its moves go on playing the same game. test/replays.py has 41 on record.
 - The rivals' ratings and estimates, their count of the snaps that are left, and that they choose to

@@ -68,7 +68,7 @@ pub fn route_steam(town: Town, pipes: [Pipe], order: Order, weather: Weather) ->
 
 // Steam comes only from the yard, and a boiler sends no more than it makes. It's never sold at a
 // loss, and no house buys it twice.
-spec fn is_within_limits(town: Town, flow: Flow) -> Bool {
+pub spec fn is_within_limits(town: Town, flow: Flow) -> Bool {
   (every load in flow.loads { load.start == yard and load.cost < flow.weather.fare })
     and (every firm: Firm { flow.sent_by(firm) <= boiler_steam })
     and (every junction: Junction { flow.warm_at(junction) <= town.houses[junction] })

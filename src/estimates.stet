@@ -1,7 +1,7 @@
 // Estimates what a trench would earn and thaw, or what lagging would earn, by trying it on a
 // copy of the town. It supposes that nobody else digs or lags, and sees only the map and the
 // forecast. Both the player's survey and the rivals start from these estimates.
-import ./dispatch { route_steam }
+import ./dispatch { is_within_limits, route_steam }
 import ./firms { Firm }
 import ./flow { Flow, Line }
 import ./game { Game }
@@ -9,7 +9,7 @@ import ./grid { Junction, Street, distance }
 import ./ground { Ground, deepest_frost }
 import ./ledger { Ledger }
 import ./pipes { Lag, Pipe, after_lagging }
-import ./town { yard }
+import ./town { Town, yard }
 import ./weather { Weather }
 
 // What a trench would change, compared with leaving the street alone. Gains are in this round's
@@ -41,9 +41,27 @@ fn Outlook.opens(self, street: Street) -> Bool {
 
 pub fn Outlook.flow_in(self, weather: Weather) -> read Flow { @flows[Int(weather)] }
 
+// The outlook has the steam that these pipes would carry in this game.
+spec fn Outlook.is_of(self, game: Game, pipes: [Pipe]) -> Bool {
+  @pipes == pipes and @fits(game.town) and every weather: Weather {
+    @flow_in(weather) == route_steam(game.town, @pipes, game.order(), weather)
+  }
+}
+
+// There's steam for each kind of weather, and it warms no more houses than the town has.
+pub spec fn Outlook.fits(self, town: Town) -> Bool {
+  @flows.size == Weather.all.size and every flow in @flows { is_within_limits(town, flow) }
+}
+
 // Estimates every pipe that the firm could lay now.
 pub fn estimate_trenches(game: Game, firm: Firm) -> List<Estimate> {
   claim every estimate in result { estimate.pipe.owner == firm and game.can_lay(estimate.pipe) }
+
+  // The claims about the houses that a survey names are stated with these two outlooks.
+  claim every estimate in result {
+    estimate.now.value.is_of(game, game.pipes)
+      and estimate.then.is_of(game, game.pipes + [estimate.pipe])
+  }
 
   // A rival picks from these, so it would never bid on a trench that was left out.
   claim every pipe: Pipe {
@@ -106,10 +124,7 @@ pub fn Estimate.winter_gain(self, game: Game, firm: Firm) -> Int {
 fn horizon(game: Game) -> Int { min(deepest_frost, game.rounds_left() - 1) }
 
 pub fn outlook(game: Game, pipes: [Pipe]) -> Outlook {
-  claim result.flows.size == Weather.all.size
-  claim every weather: Weather {
-    result.flow_in(weather) == route_steam(game.town, pipes, game.order(), weather)
-  }
+  claim result.is_of(game, pipes)
 
   flows = Weather.all.map(weather => route_steam(game.town, pipes, game.order(), weather))
   var ground = game.ground, grounds = List<Ground>()

@@ -1,12 +1,13 @@
 // The tables and sentences that tell the player how things stand.
 import unicode { Align }
 import ./auction { Bid }
-import ./estimates { Estimate, LagEstimate, estimate_lags, estimate_trenches }
+import ./estimates { LagEstimate }
 import ./firms { Firm }
 import ./game { Game, Round }
 import ./grid { junction_name }
-import ./pipes { Pipe, lagging_price }
-import ./prospects { Prospect, best_prospect }
+import ./pipes { lagging_price }
+import ./survey { TrenchRow }
+import ./survey_houses { OpenedHouses }
 
 pub fn forecast(game: Game) -> Text {
   rounds = game.town.forecast.snaps.map(round => "{round}").join(", ")
@@ -96,66 +97,17 @@ fn spent(round: Round, firm: Firm) -> Int {
     + lagging_price * round.lags.count(lag => lag.firm == firm)
 }
 
-data TrenchRow { pipe: Pipe, figures: Figures }
-
-// All that a row shows after the trench's price.
-data Figures { gain: Int, others_gain: Int, thaws: Int, traffic: Int, prospect: Prospect? }
-
-// The trenches that would do the player any good, by their earnings and then by their houses.
 pub fn trenches(game: Game) -> Text {
-  useful = useful_trenches(game)
+  useful = survey.trench_rows(game)
   if useful.is_empty() {
     return "No trench that you can afford would earn you anything now, or lead to houses."
   }
 
   heading: List<Text> = ["Trench", "Price", "You", "Rivals", "Thaws", "Traffic", "Opens the way to"]
-  rows = useful
-    .sorted_by(row => (-row.figures.gain, -(row.figures.prospect?.houses else 0)))
-    .map(trench_cells)
+  rows = useful.map(trench_cells)
   unicode.format_table([heading] + rows, [:left, :right, :right, :right, :right, :right])
     + "You, Rivals: the change in this round's earnings, if nobody else digs.\n"
     + "Thaws: more streets that its heat would thaw. Traffic: loads to expect later."
-}
-
-// A wide pipe is left out if a narrow one would do the same.
-fn useful_trenches(game: Game) -> List<TrenchRow> {
-  // Each row is for a pipe that the player can lay, and that earns something or names its houses.
-  claim every row in result {
-    row.pipe.owner == :you
-      and game.can_lay(row.pipe)
-      and row.figures.prospect == best_prospect(game, row.pipe)
-      and (row.figures.gain > 0 or row.figures.prospect is not none)
-  }
-
-  // If any such pipe opens the way to houses, its street has a row that names them, at no more
-  // cost.
-  claim every pipe: Pipe {
-    if pipe.owner == :you and game.can_lay(pipe) and best_prospect(game, pipe) is some(prospect) {
-      any row in result {
-        row.pipe.street == pipe.street
-          and row.pipe.gauge.price <= pipe.gauge.price
-          and row.figures.prospect == prospect
-      }
-    }
-  }
-
-  rows = estimate_trenches(game, :you).map(estimate => trench_row(game, estimate))
-  rows.filter(row => {
-    if rows.any(other => is_cheaper_twin(other, row)) { return false }
-    row.figures.gain > 0 or row.figures.prospect is not none
-  })
-}
-
-fn trench_row(game: Game, estimate: Estimate) -> TrenchRow {
-  Estimate { pipe, gain, others_gain, thaws, traffic, .. } = estimate
-  prospect = best_prospect(game, pipe)
-  TrenchRow { pipe, figures: Figures { gain, others_gain, thaws, traffic, prospect } }
-}
-
-fn is_cheaper_twin(twin: TrenchRow, row: TrenchRow) -> Bool {
-  twin.pipe.street == row.pipe.street
-    and twin.pipe.gauge.price < row.pipe.gauge.price
-    and twin.figures == row.figures
 }
 
 fn trench_cells(row: TrenchRow) -> List<Text> {
@@ -167,29 +119,28 @@ fn trench_cells(row: TrenchRow) -> List<Text> {
     signed(figures.others_gain),
     "{figures.thaws}",
     "{figures.traffic}",
-    figures.prospect.map(describe_prospect) else "",
+    figures.opened.map(describe_opened) else "",
   ]
 }
 
-fn describe_prospect(prospect: Prospect) -> Text {
-  "{prospect.houses.with_noun("house", "houses")} at {junction_name(prospect.junction)}"
+fn describe_opened(opened: OpenedHouses) -> Text {
+  "{opened.houses.with_noun("house", "houses")} at {junction_name(opened.junction)}"
 }
 
-// The pipes that would earn the player more in a snap if they were lagged, with the best first.
 pub fn lagging(game: Game) -> Text {
   snaps = "Cold snaps left, counting this round: {game.snaps_left()}."
-  useful = estimate_lags(game, :you).filter(estimate => estimate.gain > 0)
+  useful = survey.lagging_rows(game)
   if useful.is_empty() {
     return "No pipe that you could lag now would earn you more in a snap.\n{snaps}"
   }
 
   heading: List<Text> = ["Lag", "Price", "You", "Rivals"]
-  rows = useful.sorted_by(estimate => -estimate.gain).map(lagging_row)
+  rows = useful.map(lagging_cells)
   "{number_table([heading] + rows)}\n"
     + "You, Rivals: the change in this round's earnings, if it were a snap.\n{snaps}"
 }
 
-fn lagging_row(estimate: LagEstimate) -> List<Text> {
+fn lagging_cells(estimate: LagEstimate) -> List<Text> {
   ["{estimate.lag.street}", "{lagging_price}", signed(estimate.gain), signed(estimate.others_gain)]
 }
 

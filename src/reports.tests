@@ -1,9 +1,6 @@
-import random
 import ./auction { Bid, lowest_bid }
-import ./grid { Street }
 import ./helpers { lag, pipe, town_with, with_snaps }
 import ./session { Session }
-import ./town { Town }
 
 fn after_one_round(bids: [(Str, Firm, Int)]) -> Game {
   var game = Game.new(town_with([("C3", 3), ("B3", 2), ("E3", 1)]))
@@ -130,37 +127,6 @@ test "the survey leaves out a wide pipe that would only open more for a rival" {
   for _ in 0..6 { _ = session.respond("pass") }
   listing = session.respond("survey")
   expect listing.contains("B1-B2 narrow") and not listing.contains("B1-B2 wide")
-}
-
-// What the player reads after a trench's price.
-fn printed_figures(row: TrenchRow) -> Text { trench_cells(row)[2..].join(" ").trim_end() }
-
-test "a survey lists each useful outcome of a street once, with the cheapest pipe that gives it" {
-  set_time_limit(120s)
-  seed = each(1..=20)
-  var game = Game.new(Town.generate(seed)), rng = random.new(seed)
-  while not game.is_over() {
-    useful = estimate_trenches(game, :you)
-      .map(found => trench_row(game, found))
-      .filter(row => row.figures.gain > 0 or row.figures.prospect is not none)
-    var cheapest = Map<(Street, Text), Text>()
-    for found in useful.sorted_by(found => found.pipe.gauge.price) {
-      planned = found.pipe
-      figures = printed_figures(found)
-      row = "{planned.street} {planned.gauge.name} {planned.gauge.price} {figures}"
-      _ = cheapest.get_or_insert((planned.street, figures), row)
-    }
-
-    listed = trenches(game)
-      .lines()
-      .map(line => line.words().list().join(" "))
-      .filter(line => line.contains(" narrow ") or line.contains(" wide "))
-    expect listed.sorted() == cheapest.values().sorted()
-
-    digger = Firm.all[rng.below(3)]
-    earners = estimate_trenches(game, digger).filter(found => found.gain > 0)
-    game.play_round([rng.choice(earners)].filter_map(chosen => lowest_bid(try chosen?.pipe)))
-  }
 }
 
 // It's round 4, so the order is You, Ember, Flint. D4 has two houses, and D5 has three.

@@ -1,12 +1,10 @@
 import random
 import ./auction { Bid, lowest_bid }
 import ./dispatch { route_steam }
-import ./estimates { estimate_lags, estimate_trenches }
 import ./firms { Firm }
 import ./flow { Flow }
-import ./game { Game }
 import ./grid { Junction, Street, junction_name }
-import ./pipes { Lag, Pipe }
+import ./pipes { Lag }
 import ./reports
 import ./session { Session }
 import ./town { Town }
@@ -16,10 +14,10 @@ import ./weather { Weather }
 fn rows_after(town_number: Int, passes: Int) -> List<Text> {
   var session = Session.new(town_number)
   for _ in 0..passes { _ = session.respond("pass") }
-  trench_rows(session.respond("survey"))
+  printed_rows(session.respond("survey"))
 }
 
-fn trench_rows(listing: Str) -> List<Text> {
+fn printed_rows(listing: Str) -> List<Text> {
   listing.lines()
     .map(line => line.words().list().join(" "))
     .filter(line => line.contains(" narrow ") or line.contains(" wide "))
@@ -210,11 +208,11 @@ fn play_at_random(edit game: Game, edit rng: random.Rng) {
 
 test "in every round, the survey has just the rows, houses and order that the model gives" {
   set_time_limit(120s)
-  seed = each(1..=12)
+  seed = each(1..=20)
   var game = Game.new(Town.generate(seed)), rng = random.new(seed), naming = 0
   while not game.is_over() {
     expected = modeled_rows(game)
-    expect trench_rows(reports.trenches(game)) == expected
+    expect printed_rows(reports.trenches(game)) == expected
     naming += expected.count(row => row.contains("house"))
     play_at_random(edit game, edit rng)
   }

@@ -1,96 +1,0 @@
-// Finds the houses that a trench opens the way to, for the player's survey. It lays each pipe that
-// could follow, with the trench and without it, and counts the houses that the steam then warms.
-import ./dispatch { route_steam }
-import ./estimates { Opening, Outlook, outlook }
-import ./flow { Flow }
-import ./game { Game }
-import ./grid { Junction }
-import ./pipes { Pipe }
-import ./weather { Weather }
-
-// Houses at one junction that can be warmed with a trench, and can't without it.
-pub data Prospect { junction: Junction, houses: Int }
-
-// The most houses that the trench opens the way to. A tie goes to the first in reading order.
-pub fn best_prospect(game: Game, trench: Pipe) -> Prospect? {
-  // The houses exist, and the trench alone would leave them cold in this round.
-  claim if result is some(found) {
-    alone = route_steam(game.town, game.pipes + [trench], game.order(), game.weather())
-    1 <= found.houses <= cold_at(game, alone, found.junction)
-  }
-
-  // In some weather that's still to come, they'd be cold if nobody dug.
-  claim if result is some(found) {
-    any weather in game.weather_ahead()[1..] {
-      idle = route_steam(game.town, game.pipes, game.order(), weather)
-      found.houses <= cold_at(game, idle, found.junction)
-    }
-  }
-
-  now = outlook(game, game.pipes)
-  then = outlook(game, game.pipes + [trench])
-  var best: Prospect? = none
-  for junction in grid.junctions {
-    invariant if best is some(found) { is_cold(game, now, then, found) }
-
-    for weather in Weather.all {
-      invariant if best is some(found) { is_cold(game, now, then, found) }
-
-      if not game.weather_ahead()[1..].has(weather) { continue }
-      houses = houses_opened(game, now, then, trench, junction, weather)
-      if houses > (best?.houses else 0) { best = Prospect { junction, houses } }
-    }
-  }
-
-  best
-}
-
-spec fn is_cold(game: Game, now: Outlook, then: Outlook, found: Prospect) -> Bool {
-  1 <= found.houses <= cold_at(game, then.flow_in(game.weather()), found.junction)
-    and any weather in game.weather_ahead()[1..] {
-      found.houses <= cold_at(game, now.flow_in(weather), found.junction)
-    }
-}
-
-spec fn cold_at(game: Game, flow: Flow, junction: Junction) -> Int {
-  game.town.houses[junction] - flow.warm_at(junction)
-}
-
-// Houses that the trench warms at once don't count, since they're in this round's earnings.
-fn houses_opened(
-  game: Game,
-  now: Outlook,
-  then: Outlook,
-  trench: Pipe,
-  junction: Junction,
-  weather: Weather,
-) -> Int {
-  proved require cold_at(game, then.flow_in(weather), junction) >= 0
-  claim result == 0 or result <= cold_at(game, then.flow_in(game.weather()), junction)
-  claim result == 0 or result <= cold_at(game, now.flow_in(weather), junction)
-
-  // Trying next pipes is the slow part, so this stops as soon as the answer can only be 0.
-  at_once = then.flow_in(game.weather()).warm_at(junction)
-  if at_once == game.town.houses[junction] { return 0 }
-  with_trench = most_warm(game, then, trench, junction, weather)
-  if with_trench <= at_once { return 0 }
-
-  max(with_trench - max(most_warm(game, now, trench, junction, weather), at_once), 0)
-}
-
-// The most houses that are warm at the junction with the outlook's pipes and at most one more.
-fn most_warm(game: Game, view: Outlook, trench: Pipe, junction: Junction, weather: Weather) -> Int {
-  spec already = view.flow_in(weather).warm_at(junction)
-  claim already <= result <= max(already, game.town.houses[junction])
-
-  var most = view.flow_in(weather).warm_at(junction)
-  for Opening { street, wait } in view.diggable {
-    if street == trench.street or street.distance_to(junction) > 0 { continue }
-    if not game.weather_ahead()[1 + wait..].has(weather) { continue }
-    next = Pipe { street, gauge: :narrow, owner: trench.owner }
-    flow = route_steam(game.town, view.pipes[..] + [next], game.order(), weather)
-    most = max(most, flow.warm_at(junction))
-  }
-
-  most
-}
