@@ -1,6 +1,4 @@
-import ./helpers { pipe }
-
-fn bid(name: Str, firm: Firm, price: Int) -> Bid { Bid { pipe: pipe(name, firm), price } }
+import ./helpers { bid }
 
 test "the highest bid for a street wins, and bids for other streets aren't affected" {
   bids = [bid("A1-B1", :you, 20), bid("A1-A2", :ember, 20), bid("A1-B1", :flint, 21)]

@@ -1,12 +1,11 @@
-import ./helpers { lag, pipe }
+import ./helpers { bid, lag }
 
 test "a bid is for a narrow pipe at its price, unless it says otherwise" {
   expect parse(each("bid D3 E3", "b e3-d3", "  BID  d3\te3 narrow "))
-    == :bid(Bid { pipe: pipe("D3-E3", :you), price: 20 }, none)
-  expect parse("bid D3 E3 26") == :bid(Bid { pipe: pipe("D3-E3", :you), price: 26 }, none)
-  expect parse("bid D3-D4 wide") == :bid(Bid { pipe: pipe("D3-D4", :you, :wide), price: 35 }, none)
-  expect parse("bid D3 D4 wide 41")
-    == :bid(Bid { pipe: pipe("D3-D4", :you, :wide), price: 41 }, none)
+    == :bid(bid("D3-E3", :you, 20), none)
+  expect parse("bid D3 E3 26") == :bid(bid("D3-E3", :you, 26), none)
+  expect parse("bid D3-D4 wide") == :bid(bid("D3-D4", :you, 35, :wide), none)
+  expect parse("bid D3 D4 wide 41") == :bid(bid("D3-D4", :you, 41, :wide), none)
 }
 
 test "a faulty bid says what's wrong" {
@@ -17,14 +16,10 @@ test "a faulty bid says what's wrong" {
 }
 
 test "a second choice is narrow unless it says otherwise, and costs its list price" {
-  expect parse(each("bid D2 D3 wide 40 or D3 D4", "B d3-d2 WIDE 40 OR d4-d3 narrow")) == :bid(
-    Bid { pipe: pipe("D2-D3", :you, :wide), price: 40 },
-    Bid { pipe: pipe("D3-D4", :you), price: 20 },
-  )
-  expect parse("bid D2-D3 or D3-D4 wide") == :bid(
-    Bid { pipe: pipe("D2-D3", :you), price: 20 },
-    Bid { pipe: pipe("D3-D4", :you, :wide), price: 35 },
-  )
+  expect parse(each("bid D2 D3 wide 40 or D3 D4", "B d3-d2 WIDE 40 OR d4-d3 narrow"))
+    == :bid(bid("D2-D3", :you, 40, :wide), bid("D3-D4", :you, 20))
+  expect parse("bid D2-D3 or D3-D4 wide")
+    == :bid(bid("D2-D3", :you, 20), bid("D3-D4", :you, 35, :wide))
 }
 
 test "a second choice is one street, with no offer, and only a bid has one" {

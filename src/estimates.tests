@@ -1,6 +1,8 @@
 import random
 import ./auction { Bid, lowest_bid }
-import ./helpers { estimate_of, pipe, town_with, with_snaps }
+import ./helpers {
+  best_earners, dig, estimate_of, pass_until, pipe, play_at_random, town_with, with_snaps,
+}
 import ./rival_guesses { others_guess, own_guess }
 import ./town { Town }
 
@@ -42,7 +44,7 @@ test "a pipe across an empty junction expects traffic too, whichever way it poin
 
 test "a pipe that no steam can reach expects no traffic" {
   var game = Game.new(town_with([("C3", 1), ("A1", 3), ("A2", 3), ("B1", 3)]))
-  game.play_round([lowest_bid(pipe("C3-D3", :ember))])
+  dig(edit game, [pipe("C3-D3", :ember)])
   game.play_round([])  // C2-D2 needs another round to thaw.
   expect estimate_of(game, pipe("C2-C3", :you)).traffic == 4
   expect estimate_of(game, pipe("C2-D2", :you)).traffic == 0
@@ -53,8 +55,7 @@ test "near spring, traffic comes only from houses whose streets thaw in time" {
   planned = pipe("C3-D3", :you, :wide)
   expect estimate_of(game, planned).traffic == 4
 
-  rounds = each(2, 3, 4)
-  while game.rounds_left() > rounds { game.play_round([]) }
+  pass_until(edit game, round: each(9, 10, 11))
   expect estimate_of(game, planned).traffic == 1  // This is half of B3.
 }
 
@@ -69,7 +70,7 @@ test "the estimate is what the firm then earns, if nobody else digs" {
     best = estimate_trenches(game, :you).max_by(found => found.gain) else break
     var idle = copy game
     idle.play_round([])
-    game.play_round([lowest_bid(best.pipe)])
+    dig(edit game, [best.pipe])
     expect game.coins(:you) - idle.coins(:you) == best.gain - best.pipe.gauge.price
   }
 }
@@ -85,8 +86,7 @@ test "the estimate for competitors is what they then gain or lose between them" 
         if found.others_gain < 0 { losses += 1 }
       }
 
-      best = Firm.all.map(firm => estimate_trenches(game, firm).max_by(found => found.gain))
-      game.play_round(best.filter_map(chosen => lowest_bid(try chosen?.pipe)))
+      dig(edit game, best_earners(game))
     }
   }
 
@@ -99,13 +99,13 @@ fn rivals_coins_after(take game: Game, bids: [Bid]) -> Int {
 }
 
 // What really follows these bids, if nobody digs again.
-data Future {
+data Aftermath {
   diggable: Set<Street>,  // The streets that can be dug in any of the next four rounds.
   customers: Int,  // The houses that are left cold, at the ends of those streets.
   is_steady: Bool,  // The changing order didn't change which pipes work, as an estimate supposes.
 }
 
-fn future(take game: Game, bids: [Bid]) -> Future {
+fn aftermath(take game: Game, bids: [Bid]) -> Aftermath {
   order = game.order()
   game.play_round(bids)
   cold = grid.junctions.map(site => game.town.houses[site] - game.flow.warm_at(site))
@@ -123,7 +123,7 @@ fn future(take game: Game, bids: [Bid]) -> Future {
   customers = grid.junctions
     .filter(site => diggable.any(street => street.distance_to(site) == 0))
     .sum(site => cold[site])
-  Future { diggable, customers, is_steady }
+  Aftermath { diggable, customers, is_steady }
 }
 
 fn working(flow: Flow) -> List<Bool> { flow.lines.map(line => line.steam > 0) }
@@ -133,10 +133,10 @@ test "a trench's thaws, its traffic and the rivals' guess agree with playing on"
   seed = each(1..=8)
   var game = Game.new(Town.generate(seed)), rng = random.new(seed), compared = 0, unsteady = 0
   while not game.is_over() {
-    estimates = estimate_trenches(game, Firm.all[rng.below(3)])
-    idle = future(game, [])
-    for found in estimates {
-      dug = future(game, [lowest_bid(found.pipe)])
+    firm = Firm.all[rng.below(3)]
+    idle = aftermath(game, [])
+    for found in estimate_trenches(game, firm) {
+      dug = aftermath(game, [lowest_bid(found.pipe)])
       if found.traffic > 0 { expect not dug.diggable.is_empty() }
       if not (idle.is_steady and dug.is_steady) {
         unsteady += 1
@@ -151,7 +151,8 @@ test "a trench's thaws, its traffic and the rivals' guess agree with playing on"
       }
     }
 
-    game.play_round([rng.choice(estimates)].filter_map(chosen => lowest_bid(try chosen?.pipe)))
+    // If every firm dug, too many aftermaths would be unsteady.
+    play_at_random(edit game, [firm], edit rng)
   }
 
   expect compared > 4 * unsteady
@@ -176,8 +177,7 @@ test "in a snap, a lagging's estimate is what the firms then earn, if nobody els
       }
     }
 
-    best = Firm.all.map(firm => estimate_trenches(game, firm).max_by(trench => trench.gain))
-    bids = best.filter_map(chosen => lowest_bid(try chosen?.pipe))
+    bids = best_earners(game).map(lowest_bid)
     if rng.below(3) == 0 and rng.choice(found) is some(chosen) {
       game.play_round(bids.filter(bid => bid.pipe.owner != chosen.lag.firm), [chosen.lag])
     } else {

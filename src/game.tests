@@ -1,9 +1,4 @@
-import ./helpers { lag, lagged, pipe, street, town_with, with_snaps }
-import ./pipes { Gauge }
-
-fn bid(name: Str, firm: Firm, price: Int, gauge: Gauge = :narrow) -> Bid {
-  Bid { pipe: pipe(name, firm, gauge), price }
-}
+import ./helpers { bid, lag, lagged, pass_until, pipe, street, town_with, with_snaps }
 
 test "a bid is refused for frost, a pipe in the way, a low price or too few coins" {
   var game = Game.new(town_with([]))
@@ -65,7 +60,7 @@ test "lagging costs 10, works in the same round and lasts" {
   expect game.pipes == [lagged("D3-D4", :you), pipe("D4-D5", :ember)]
   expect Firm.all.map(firm => game.coins(firm) - before[Int(firm)]) == [44 - 10, 33, 9]
 
-  for _ in 5..=7 { game.play_round([]) }
+  pass_until(edit game, round: 8)
   expect game.history[6].ledger == game.history[3].ledger
 }
 
@@ -95,7 +90,7 @@ test "a lost bid's second choice is laid last, at its price, and works at once" 
 
 test "a second choice is dug just when the bid loses and no rival wins its street" {
   var game = Game.new(town_with([]))
-  for _ in 0..each(0, 1) { game.play_round([]) }  // You win ties in round 1, and lose them in 2.
+  pass_until(edit game, round: each(1, 2))  // You win ties in round 1, and lose them in 2.
   offer = each(20, 21, 22)
   second = each("C3-D3", "D3-E3", "D3-D4")
   has_won = offer == 22 or (offer == 21 and game.round() == 1)

@@ -1,14 +1,11 @@
-import ./auction { lowest_bid }
-import ./estimates { estimate_trenches }
-import ./firms { Firm }
-import ./helpers { lag, pipe, town_with }
+import ./helpers { best_earners, dig, lag, pipe, town_with }
 import ./town { Town }
 
 test "the map shows houses, pipes, steam and frost" {
   var game = Game.new(town_with([("C3", 2), ("C2", 3), ("G5", 1), ("D4", 1)]))
   first = [pipe("C3-D3", :you, :wide), pipe("D3-E3", :ember), pipe("D3-D4", :flint, :wide)]
-  game.play_round(first.map(lowest_bid))
-  game.play_round([lowest_bid(pipe("C2-C3", :ember))])
+  dig(edit game, first)
+  dig(edit game, [pipe("C2-C3", :ember)])
 
   expect draw(game).join("\n") == """
         A          B          C          D          E          F          G
@@ -27,7 +24,7 @@ test "the map shows houses, pipes, steam and frost" {
 test "a lagged pipe's owner is in lower case, and its customers aren't" {
   var game = Game.new(town_with([("D4", 2), ("E3", 1)]))
   laid = [pipe("D3-D4", :you, :wide), pipe("D3-E3", :ember), pipe("C3-D3", :flint)]
-  game.play_round(laid.map(lowest_bid))
+  dig(edit game, laid)
   game.play_round([], [lag("D3-D4", :you), lag("D3-E3", :ember), lag("C3-D3", :flint)])
 
   drawn = draw(game).join("\n")
@@ -46,7 +43,6 @@ test "a street can be dug just when the key calls its mark thawed" {
       expect thawed.has(cell.trim()) == open.has(street)
     }
 
-    best = Firm.all.map(firm => estimate_trenches(game, firm).max_by(found => found.gain))
-    game.play_round(best.filter_map(chosen => lowest_bid(try chosen?.pipe)))
+    dig(edit game, best_earners(game))
   }
 }

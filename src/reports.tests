@@ -1,10 +1,9 @@
 import ./auction { Bid, lowest_bid }
-import ./helpers { lag, pipe, town_with, with_snaps }
-import ./session { Session }
+import ./helpers { bid, dig, lag, pass_until, pipe, survey_after, town_with, with_snaps }
 
 fn after_one_round(bids: [(Str, Firm, Int)]) -> Game {
   var game = Game.new(town_with([("C3", 3), ("B3", 2), ("E3", 1)]))
-  game.play_round(bids.map(((name, firm, price)) => Bid { pipe: pipe(name, firm), price }))
+  game.play_round(bids.map(((name, firm, price)) => bid(name, firm, price)))
   game
 }
 
@@ -31,11 +30,7 @@ test "a lost tie is called one" {
 // Ember bids 25 for C3-D3, as Flint does, and has precedence over Flint.
 fn after_second_choice(offer: Int, second: Str) -> Game {
   var game = Game.new(town_with([]))
-  bids = [(Firm.you, offer), (:ember, 25), (:flint, 25)].map(((firm, price)) => Bid {
-    pipe: pipe("C3-D3", firm),
-    price,
-  })
-
+  bids = [bid("C3-D3", :you, offer), bid("C3-D3", :ember, 25), bid("C3-D3", :flint, 25)]
   game.play_round(bids, second_choice: lowest_bid(pipe(second, :you, :wide)))
   game
 }
@@ -74,7 +69,7 @@ test "the report says what came of a lost bid's second choice, and the ledger wh
 
 test "the ledger adds up the rounds" {
   var game = after_one_round([("C3-D3", :ember, 25)])
-  game.play_round([Bid { pipe: pipe("D3-E3", :flint), price: 20 }])
+  game.play_round([bid("D3-E3", :flint, 20)])
   expect ledger(game) == """
               You                  Ember                  Flint
     Round    Warm  Earned  Spent    Warm  Earned  Spent    Warm  Earned  Spent
@@ -99,7 +94,7 @@ test "the survey lists the useful trenches, best first" {
 
 test "the survey leaves out a trench that only leads somewhere, once it's too late to follow it" {
   var game = Game.new(town_with([("B3", 3)]))
-  while game.rounds_left() > 2 { game.play_round([]) }
+  pass_until(edit game, round: 11)
   expect trenches(game).contains("C3-D3 narrow")
 
   game.play_round([])
@@ -108,8 +103,8 @@ test "the survey leaves out a trench that only leads somewhere, once it's too la
 
 test "the survey offers no houses behind a street that stays frozen until spring" {
   var game = Game.new(town_with([("C3", 1), ("A3", 3)]))
-  while game.rounds_left() > 3 { game.play_round([]) }
-  game.play_round([lowest_bid(pipe("C3-D3", :you))])
+  pass_until(edit game, round: 10)
+  dig(edit game, [pipe("C3-D3", :you)])
 
   // B3-C3 can be dug now, but A3-B3 would still have two layers of frost in the last round.
   expect trenches(game).starts_with("No trench")
@@ -117,23 +112,21 @@ test "the survey offers no houses behind a street that stays frozen until spring
 
 test "the last round's survey has only that round's earnings" {
   var game = Game.new(town_with([("C3", 3), ("B3", 3)]))
-  while game.rounds_left() > 1 { game.play_round([]) }
+  pass_until(edit game, round: 12)
   expect trenches(game).lines().filter(line => line.starts_with("C3-D3"))
     == ["C3-D3 narrow     20  +19     +20      0        0"]
 }
 
 test "the survey leaves out a wide pipe that would only open more for a rival" {
-  var session = Session.new(10)
-  for _ in 0..6 { _ = session.respond("pass") }
-  listing = session.respond("survey")
+  listing = survey_after(10, passes: 6)
   expect listing.contains("B1-B2 narrow") and not listing.contains("B1-B2 wide")
 }
 
 // It's round 4, so the order is You, Ember, Flint. D4 has two houses, and D5 has three.
 fn two_pipes_south(snaps: [Int]) -> Game {
   var game = Game.new(with_snaps(town_with([("D4", 2), ("D5", 3)]), snaps))
-  game.play_round([lowest_bid(pipe("D3-D4", :you))])
-  game.play_round([lowest_bid(pipe("D4-D5", :ember))])
+  dig(edit game, [pipe("D3-D4", :you)])
+  dig(edit game, [pipe("D4-D5", :ember)])
   game.play_round([])
   game
 }
@@ -149,7 +142,7 @@ test "the survey shows what lagging would earn in a snap, whatever this round's 
 
 test "the survey lists the best lagging first, and none that's idle or done" {
   var game = Game.new(town_with([("C3", 1), ("D4", 3)]))
-  for name in ["C3-D3", "D3-E3", "D3-D4"] { game.play_round([lowest_bid(pipe(name, :you))]) }
+  for name in ["C3-D3", "D3-E3", "D3-D4"] { dig(edit game, [pipe(name, :you)]) }
   expect streets_to_lag(game) == ["D3-D4", "C3-D3"]
 
   game.play_round([], [lag("D3-D4", :you)])
@@ -162,10 +155,10 @@ fn streets_to_lag(game: Game) -> List<Text> {
 
 test "the survey lists no lagging that the player can't afford, but still counts the snaps" {
   var game = Game.new(with_snaps(town_with([("D4", 1)]), [11, 12]))
-  game.play_round([Bid { pipe: pipe("D3-D4", :you), price: 40 }])
+  game.play_round([bid("D3-D4", :you, 40)])
   expect streets_to_lag(game) == ["D3-D4"]
 
-  game.play_round([Bid { pipe: pipe("D3-E3", :you), price: game.coins(:you) }])
+  game.play_round([bid("D3-E3", :you, game.coins(:you))])
   expect game.coins(:you) == 3
   expect lagging(game) == """
     No pipe that you could lag now would earn you more in a snap.

@@ -1,10 +1,8 @@
 import ./game { bid_in, lag_in, starting_coins }
-import ./helpers { at, estimate_of, lag, pipe, town_with, with_snaps }
+import ./helpers { at, bid, dig, estimate_of, lag, pass_until, pipe, town_with, with_snaps }
 import ./town { Houses, Town }
 
-fn all_in(game: Game, name: Str, firm: Firm) -> Bid {
-  Bid { pipe: pipe(name, firm), price: game.coins(firm) }
-}
+fn all_in(game: Game, name: Str, firm: Firm) -> Bid { bid(name, firm, game.coins(firm)) }
 
 // Tries several rolls of the dice.
 fn move_of(game: Game, firm: Firm) -> Move? {
@@ -30,9 +28,9 @@ test "a rival pays for a wide pipe when more houses lie beyond" {
 }
 
 test "a rival raises its bid for a street that another firm wants" {
-  expect bid_of(Game.new(town_with([("E3", 3)])), :ember) is some(bid)
-    and bid.pipe == pipe("D3-E3", :ember)
-    and bid.price > Gauge.narrow.price
+  expect bid_of(Game.new(town_with([("E3", 3)])), :ember) is some(made)
+    and made.pipe == pipe("D3-E3", :ember)
+    and made.price > Gauge.narrow.price
 }
 
 test "a rival bids the list price for a street that only it can afford" {
@@ -109,7 +107,7 @@ test "Flint bids more than Ember for a contested street" {
 
 test "a rival passes when a pipe can't pay for itself before spring" {
   var game = Game.new(town_with([("E3", 1)]))
-  while game.rounds_left() > 1 { game.play_round([]) }
+  pass_until(edit game, round: 12)
   expect move_of(game, :ember) is none
 }
 
@@ -117,7 +115,7 @@ test "a rival rates a trench by the weather that's still to come" {
   // Ember would earn 13 a round from the house, or 17 in a snap, and the pipe costs 20.
   has_snap = each(true, false)
   var game = Game.new(with_snaps(town_with([("E3", 1)]), if has_snap { [12] } else { [] }))
-  while game.rounds_left() > 2 { game.play_round([]) }
+  pass_until(edit game, round: 11)
   estimate = estimate_of(game, pipe("D3-E3", :ember))
   expect estimate.gain == 13
   expect worth(appraise(game, estimate), :eager, 2) == 13 + (if has_snap { 17 } else { 13 }) - 20
@@ -133,8 +131,8 @@ test "a rival that has spent everything passes" {
 // each snap, and its competitors 2.
 fn with_pipe_to_lag(firm: Firm, snaps: [Int], east: Houses = 0) -> Game {
   var game = Game.new(with_snaps(town_with([("D4", 3), ("E3", east)]), snaps))
-  game.play_round([lowest_bid(pipe("D3-D4", firm))])
-  while game.round() < 4 { game.play_round([]) }
+  dig(edit game, [pipe("D3-D4", firm)])
+  pass_until(edit game, round: 4)
   game
 }
 
@@ -147,7 +145,7 @@ test "a rival lags only if the snaps that are left would bring back more than 10
 test "a rival doesn't lag just to break even" {
   // Ember goes first in round 2, so it would gain 2 in each of five snaps.
   var game = Game.new(with_snaps(town_with([("D4", 1)]), [8, 9, 10, 11, 12]))
-  game.play_round([lowest_bid(pipe("D3-D4", :ember))])
+  dig(edit game, [pipe("D3-D4", :ember)])
   expect estimate_lags(game, :ember).map(found => found.gain) == [2]
   expect move_of(game, :ember) is none
 }
@@ -160,8 +158,8 @@ test "a rival digs or lags, whichever is worth more" {
   var game = Game.new(with_snaps(town_with([("D4", 3), ("D5", 3), ("C4", 3), ("E3", 1)]), [
     6, 9, 10, 11, 12,
   ]))
-  game.play_round([lowest_bid(pipe("D3-D4", :ember, :wide))])
-  game.play_round([lowest_bid(pipe("D4-D5", :you)), lowest_bid(pipe("C4-D4", :flint))])
+  dig(edit game, [pipe("D3-D4", :ember, :wide)])
+  dig(edit game, [pipe("D4-D5", :you), pipe("C4-D4", :flint)])
   game.play_round([])
   expect shortlist(game, :ember, :eager).any(choice => choice.pipe == pipe("D3-E3", :ember))
   expect move_of(game, :ember) == Move.lag(lag("D3-D4", :ember))

@@ -1,4 +1,4 @@
-import ./helpers { pipe, street, town_with }
+import ./helpers { after_lines, bid, pipe, street, town_with }
 
 test "each rival's choice is played in every round of a real game" {
   set_time_limit(120s)
@@ -27,17 +27,14 @@ test "the rivals bid the same whatever the player bids, or asks first" {
   name = each("D2-D3", "C3-D3", "D3-E3", "D3-D4")
   _ = active.respond("bid {name} 60{each("", " or D3 E3")}")
 
-  yours = Bid { pipe: pipe(name, :you), price: 60 }
+  yours = bid(name, :you, 60)
   expect active.game.history[0].bids == [yours][..] + passive.game.history[0].bids
 }
 
 // You and Ember each own a pipe, in a town with no houses to earn from.
 fn with_pipe_and(coins: Int) -> Session {
   var session = Session { game: Game.new(town_with([])), rng: random.new(1) }
-  session.game.play_round([
-    Bid { pipe: pipe("D3-D4", :you), price: 60 - coins },
-    Bid { pipe: pipe("C3-D3", :ember), price: 20 },
-  ])
+  session.game.play_round([bid("D3-D4", :you, 60 - coins), bid("C3-D3", :ember, 20)])
   session
 }
 
@@ -62,16 +59,9 @@ test "lagging with 10 coins plays the round, and shows in the report, the map an
 
 test "the survey lists lagging under the trenches, even if there are none" {
   var session = Session { game: Game.new(town_with([("D4", 1)])), rng: random.new(1) }
-  session.game.play_round([Bid { pipe: pipe("D3-D4", :you), price: 60 }])
+  session.game.play_round([bid("D3-D4", :you, 60)])
   listing = session.respond("survey")
   expect listing.starts_with("No trench") and listing.contains("\nD3-D4     10   +1      +1\n")
-}
-
-// A new game in town 1, and the answer to the last of these lines.
-fn after_lines(lines: [Str]) -> (Session, Text) {
-  var session = Session.new(1), answer = ""
-  for line in lines { answer = session.respond(line) }
-  (session, answer)
 }
 
 // The last two columns of a round's report, for You, Ember and Flint.

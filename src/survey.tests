@@ -1,26 +1,22 @@
 import random
-import ./auction { Bid, lowest_bid }
 import ./dispatch { route_steam }
 import ./firms { Firm }
 import ./flow { Flow }
 import ./grid { Junction, Street, junction_name }
-import ./pipes { Lag }
+import ./helpers { after_lines, play_at_random, survey_after }
 import ./reports
-import ./session { Session }
 import ./town { Town }
 import ./weather { Weather }
 
-// The survey's trenches after some passes in a new game, with single spaces between the columns.
-fn rows_after(town_number: Int, passes: Int) -> List<Text> {
-  var session = Session.new(town_number)
-  for _ in 0..passes { _ = session.respond("pass") }
-  printed_rows(session.respond("survey"))
-}
-
+// A survey's trenches, with single spaces between the columns.
 fn printed_rows(listing: Str) -> List<Text> {
   listing.lines()
     .map(line => line.words().list().join(" "))
     .filter(line => line.contains(" narrow ") or line.contains(" wide "))
+}
+
+fn rows_after(town_number: Int, passes: Int) -> List<Text> {
+  printed_rows(survey_after(town_number, passes))
 }
 
 // What a trench's row has under "Opens the way to", or none if it has no row.
@@ -90,9 +86,8 @@ test "trenches that tie go in reading order" {
 }
 
 test "pipes that gain the same from lagging go in the order in which they were laid" {
-  var session = Session.new(21)
-  for line in ["bid D3 E3 wide 60", "bid E3 E4 26", "bid E2 E3 50"] { _ = session.respond(line) }
-  expect session.respond("survey").contains("""
+  (_, listing) = after_lines(["bid D3 E3 wide 60", "bid E3 E4 26", "bid E2 E3 50", "survey"], 21)
+  expect listing.contains("""
     Lag    Price  You  Rivals
     D3-E3     10  +14      +2
     E3-E4     10   +6       0
@@ -118,41 +113,41 @@ fn steam_with(game: Game, added: [Pipe], weather: Weather) -> Flow {
 }
 
 // The steam in some later weather, with a next pipe or with none.
-data Future { next: Street?, flow: Flow }
+data Plan { next: Street?, flow: Flow }
 
-fn futures(game: Game, dug: [Pipe]) -> List<Future> {
+fn plans(game: Game, dug: [Pipe]) -> List<Plan> {
   forecast = game.town.forecast
-  var ground = game.ground, plans = Set<(Street?, Weather)>()
+  var ground = game.ground, found = Set<(Street?, Weather)>()
   for round in game.round() + 1..=min(game.round() + 4, 12) {
     ground = ground.after(steam_with(game, dug, forecast.weather_in(round - 1)))
     for later in round..=12 {
-      plans.add((none, forecast.weather_in(later)))
+      found.add((none, forecast.weather_in(later)))
       for street in grid.streets {
         is_empty = (game.pipes + dug).all(pipe => pipe.street != street)
-        if is_empty and ground.is_thawed(street) { plans.add((street, forecast.weather_in(later))) }
+        if is_empty and ground.is_thawed(street) { found.add((street, forecast.weather_in(later))) }
       }
     }
   }
 
-  plans.keys().map(((next, weather)) => {
+  found.keys().map(((next, weather)) => {
     var added = copy dug
     if next is some(street) { added.push(Pipe { street, gauge: :narrow, owner: :you }) }
-    Future { next, flow: steam_with(game, added, weather) }
+    Plan { next, flow: steam_with(game, added, weather) }
   })
 }
 
-fn most_in(choices: [Future], junction: Junction, weather: Weather) -> Int? {
+fn most_in(choices: [Plan], junction: Junction, weather: Weather) -> Int? {
   choices
-    .filter(future => future.flow.weather == weather)
-    .filter(future => future.next.map(street => street.distance_to(junction) == 0) else true)
-    .map(future => future.flow.warm_at(junction))
+    .filter(plan => plan.flow.weather == weather)
+    .filter(plan => plan.next.map(street => street.distance_to(junction) == 0) else true)
+    .map(plan => plan.flow.warm_at(junction))
     .max()
 }
 
 // How many houses the trench opens the way to, and the words for them.
-fn modeled_houses(game: Game, idle: [Future], trench: Pipe) -> (Int, Text) {
-  with_trench = futures(game, [trench])
-  without = idle.filter(future => future.next != trench.street)
+fn modeled_houses(game: Game, idle: [Plan], trench: Pipe) -> (Int, Text) {
+  with_trench = plans(game, [trench])
+  without = idle.filter(plan => plan.next != trench.street)
   alone = steam_with(game, [trench], game.weather())
   var most = 0, words = ""
   for junction in grid.junctions {
@@ -173,7 +168,7 @@ fn with_sign(gain: Int) -> Text { "{if gain > 0 { "+" } else { "" }}{gain}" }
 
 // The other columns come from the estimates, which have their own tests.
 fn modeled_rows(game: Game) -> List<Text> {
-  idle = futures(game, [])
+  idle = plans(game, [])
   var seen = Set<(Street, Text)>(), rows = List<(Int, Int, Text)>()
   for found in estimate_trenches(game, :you).sorted_by(found => {
     (found.pipe.street.first, found.pipe.street.second, found.pipe.gauge.price)
@@ -189,23 +184,6 @@ fn modeled_rows(game: Game) -> List<Text> {
   rows.sorted_by(((gain, houses, _)) => (-gain, -houses)).map(row => row.2)
 }
 
-// Each firm lags or digs at random, though it mostly digs where that earns something.
-fn play_at_random(edit game: Game, edit rng: random.Rng) {
-  var bids = List<Bid>(), lags = List<Lag>()
-  for firm in Firm.all {
-    if rng.below(5) == 0 and rng.choice(estimate_lags(game, firm)) is some(chosen) {
-      lags.push(chosen.lag)
-      continue
-    }
-
-    is_careless = rng.below(4) == 0
-    choices = estimate_trenches(game, firm).filter(found => is_careless or found.gain > 0)
-    if rng.choice(choices) is some(chosen) { bids.push(lowest_bid(chosen.pipe)) }
-  }
-
-  game.play_round(bids, lags)
-}
-
 test "in every round, the survey has just the rows, houses and order that the model gives" {
   set_time_limit(120s)
   seed = each(1..=20)
@@ -214,7 +192,7 @@ test "in every round, the survey has just the rows, houses and order that the mo
     expected = modeled_rows(game)
     expect printed_rows(reports.trenches(game)) == expected
     naming += expected.count(row => row.contains("house"))
-    play_at_random(edit game, edit rng)
+    play_at_random(edit game, Firm.all, edit rng)
   }
 
   expect naming >= 10
