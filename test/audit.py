@@ -3,12 +3,13 @@
 
 The proofs are about the game's state. This checks that the map and the ledger tell the same story.
 """
-import os
 import random
 import re
 import subprocess
 from collections import Counter, namedtuple
 from itertools import product
+
+from program import command
 
 FIRMS = ["You", "Ember", "Flint"]
 YARD = (3, 2)
@@ -191,8 +192,7 @@ def play(town, names_second_choices):
     """Bids and lags at random, and counts the tolls, each firm's bids and the second choices."""
     dice = random.Random(town)
     program = subprocess.Popen(
-        [os.environ["PROGRAM"], "--town", str(town)],
-        stdin=subprocess.PIPE, stdout=subprocess.PIPE, encoding="utf-8",
+        command(town), stdin=subprocess.PIPE, stdout=subprocess.PIPE, encoding="utf-8",
     )
 
     def read_reply():

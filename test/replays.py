@@ -5,8 +5,8 @@ Each digest covers all that a game prints after its opening. Record a new one on
 the rivals or the wording of a report or a map are meant to change.
 """
 import hashlib
-import os
-import subprocess
+
+from program import run_game
 
 EAST = [f"{a}{row} {b}{row}" for a, b in zip("ABCDEF", "BCDEFG") for row in range(1, 6)]
 SOUTH = [f"{column}{row} {column}{row + 1}" for column in "ABCDEFG" for row in range(1, 5)]
@@ -30,10 +30,7 @@ GAMES = [
 for towns, moves, recorded in GAMES:
     digest = hashlib.sha256()
     for town in towns:
-        output = subprocess.run(
-            [os.environ["PROGRAM"], "--town", str(town)],
-            input=moves, stdout=subprocess.PIPE, encoding="utf-8", check=True,
-        ).stdout
+        output = run_game(town, moves)
         assert output.splitlines()[-1].startswith("Spring has come.")
         digest.update(output[output.index("Round 1 of 12"):].encode())
     assert digest.hexdigest()[:16] == recorded, f"a game has changed in towns {towns}"

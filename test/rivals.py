@@ -1,17 +1,14 @@
 #!/usr/bin/env python3
 """With the player passing, the rivals should lag in most games, and still build widely."""
-import os
 import re
-import subprocess
+
+from program import run_game
 
 TOWNS = range(1, 51)
 
 warm_houses = games_with_lagging = 0
 for town in TOWNS:
-    output = subprocess.run(
-        [os.environ["PROGRAM"], "--town", str(town)],
-        input="pass\n" * 12, stdout=subprocess.PIPE, encoding="utf-8", check=True,
-    ).stdout
+    output = run_game(town, "pass\n" * 12)
     warm_houses += int(re.findall(r"^Warm houses: (\d+) of 42\.$", output, re.M)[12])
     games_with_lagging += bool(re.search(r"^(Ember|Flint) lagged ", output, re.M))
 
