@@ -61,16 +61,3 @@ pub fn winners(bids: [Bid], order: Order) -> List<Bid> {
 
   bids.filter(bid => not bids.any(other => other.beats(bid, order)))
 }
-
-// What gets dug, in order: the winning bids, and then the second choice, unless its firm or its
-// street is among the winners. A second choice takes no part in the auction, so it displaces
-// nobody.
-pub fn with_second_choice(winners: [Bid], second_choice: Bid?) -> List<Bid> {
-  proved require is_one_per_firm(winners)
-  claim is_one_per_firm(result)
-
-  second = second_choice else return copy winners
-  has_won = winners.any(winner => winner.pipe.owner == second.pipe.owner)
-  is_taken = winners.any(winner => winner.pipe.street == second.pipe.street)
-  if has_won or is_taken { copy winners } else { winners + [second] }
-}

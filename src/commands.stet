@@ -1,18 +1,10 @@
 // Reads a line that the player typed.
 import ./auction { Bid }
 import ./grid { Junction, Street }
+import ./moves { Move }
 import ./pipes { Gauge, Lag, Pipe }
 
-pub type Command =
-  | bid(Bid, second_choice: Bid?)
-  | lag(Lag)
-  | pass
-  | survey
-  | forecast
-  | map
-  | ledger
-  | help
-  | quit
+pub type Command = move(Move) | survey | forecast | map | ledger | help | quit
 
 pub table Mistake | message: Str {
   unknown_command | "That isn't a command. Try bid, lag, pass, survey, forecast, map, ledger, help or quit."
@@ -26,20 +18,20 @@ pub table Mistake | message: Str {
 
 pub fn parse(line: Str) -> Command {
   // The player can't bid or lag in a rival's name.
-  claim if succeeds and result is :bid(bid, _) { bid.pipe.owner == :you }
-  claim if succeeds and result is :lag(lag) { lag.firm == :you }
+  claim if succeeds and result is :move(:bid(bid, _)) { bid.pipe.owner == :you }
+  claim if succeeds and result is :move(:lag(lag)) { lag.firm == :you }
 
   // A second choice is the player's too, and costs its list price.
-  claim if succeeds and result is :bid(_, some(second)) {
+  claim if succeeds and result is :move(:bid(_, some(second))) {
     second.pipe.owner == :you and second.price == second.pipe.gauge.price
   }
 
   lowered = line.lower_ascii()
   words = lowered.words().list()
   match words {
-    ["bid" | "b", ..] => parse_choices(words[1..])
-    ["lag", ..] => :lag(parse_lag(words[1..]))
-    ["pass" | "p"] => :pass
+    ["bid" | "b", ..] => :move(parse_choices(words[1..]))
+    ["lag", ..] => :move(:lag(parse_lag(words[1..])))
+    ["pass" | "p"] => :move(:pass)
     ["survey" | "s"] => :survey
     ["forecast" | "f"] => :forecast
     ["map" | "m"] => :map
@@ -64,7 +56,7 @@ fn parse_lag(words: [Str]) -> Lag {
   Lag { street, firm: :you }
 }
 
-fn parse_choices(words: [Str]) -> Command {
+fn parse_choices(words: [Str]) -> Move {
   at = words.find("or") else return :bid(parse_bid(words), none)
   :bid(parse_bid(words[..at]), parse_second_choice(words[at + 1..]))
 }

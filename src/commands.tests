@@ -2,10 +2,10 @@ import ./helpers { bid, lag }
 
 test "a bid is for a narrow pipe at its price, unless it says otherwise" {
   expect parse(each("bid D3 E3", "b e3-d3", "  BID  d3\te3 narrow "))
-    == :bid(bid("D3-E3", :you, 20), none)
-  expect parse("bid D3 E3 26") == :bid(bid("D3-E3", :you, 26), none)
-  expect parse("bid D3-D4 wide") == :bid(bid("D3-D4", :you, 35, :wide), none)
-  expect parse("bid D3 D4 wide 41") == :bid(bid("D3-D4", :you, 41, :wide), none)
+    == :move(:bid(bid("D3-E3", :you, 20), none))
+  expect parse("bid D3 E3 26") == :move(:bid(bid("D3-E3", :you, 26), none))
+  expect parse("bid D3-D4 wide") == :move(:bid(bid("D3-D4", :you, 35, :wide), none))
+  expect parse("bid D3 D4 wide 41") == :move(:bid(bid("D3-D4", :you, 41, :wide), none))
 }
 
 test "a faulty bid says what's wrong" {
@@ -17,9 +17,9 @@ test "a faulty bid says what's wrong" {
 
 test "a second choice is narrow unless it says otherwise, and costs its list price" {
   expect parse(each("bid D2 D3 wide 40 or D3 D4", "B d3-d2 WIDE 40 OR d4-d3 narrow"))
-    == :bid(bid("D2-D3", :you, 40, :wide), bid("D3-D4", :you, 20))
+    == :move(:bid(bid("D2-D3", :you, 40, :wide), bid("D3-D4", :you, 20)))
   expect parse("bid D2-D3 or D3-D4 wide")
-    == :bid(bid("D2-D3", :you, 20), bid("D3-D4", :you, 35, :wide))
+    == :move(:bid(bid("D2-D3", :you, 20), bid("D3-D4", :you, 35, :wide)))
 }
 
 test "a second choice is one street, with no offer, and only a bid has one" {
@@ -32,7 +32,7 @@ test "a second choice is one street, with no offer, and only a bid has one" {
 }
 
 test "a lag names a street, and nothing else" {
-  expect parse(each("lag D3 D4", "lag D3-D4", " LAG d4-d3 ")) == :lag(lag("D3-D4", :you))
+  expect parse(each("lag D3 D4", "lag D3-D4", " LAG d4-d3 ")) == :move(:lag(lag("D3-D4", :you)))
   expect parse(each("lag", "lag D3", "lag D3 D4 10", "lag D3-D4 wide")) fails :bad_lag
   expect parse("lag D3 H3") fails :no_junction
   expect parse(each("lag D3 D5", "lag D3-D3")) fails :no_lag_street
@@ -40,7 +40,7 @@ test "a lag names a street, and nothing else" {
 }
 
 test "each other command has a word and a letter" {
-  commands = [Command.pass, :survey, :forecast, :map, :ledger, :help, :quit]
+  commands = [Command.move(:pass), :survey, :forecast, :map, :ledger, :help, :quit]
   expect ["pass", "survey", "forecast", "map", "ledger", "help", "quit"].map(word => parse(word))
     == commands
   expect ["p", "s", "f", "m", "l", "h", "Q"].map(letter => parse(letter)) == commands

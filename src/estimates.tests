@@ -1,7 +1,8 @@
 import random
 import ./auction { Bid, lowest_bid }
 import ./helpers {
-  best_earners, dig, estimate_of, pass_until, pipe, play_at_random, town_with, with_snaps,
+  all_pass, best_earners, bidding, dig, estimate_of, pass_until, pipe, play_at_random, town_with,
+  with_snaps,
 }
 import ./rival_guesses { others_guess, own_guess }
 import ./town { Town }
@@ -45,7 +46,7 @@ test "a pipe across an empty junction expects traffic too, whichever way it poin
 test "a pipe that no steam can reach expects no traffic" {
   var game = Game.new(town_with([("C3", 1), ("A1", 3), ("A2", 3), ("B1", 3)]))
   dig(edit game, [pipe("C3-D3", :ember)])
-  game.play_round([])  // C2-D2 needs another round to thaw.
+  game.play_round(all_pass)  // C2-D2 needs another round to thaw.
   expect estimate_of(game, pipe("C2-C3", :you)).traffic == 4
   expect estimate_of(game, pipe("C2-D2", :you)).traffic == 0
 }
@@ -69,7 +70,7 @@ test "the estimate is what the firm then earns, if nobody else digs" {
   for _ in 0..6 {
     best = estimate_trenches(game, :you).max_by(found => found.gain) else break
     var idle = copy game
-    idle.play_round([])
+    idle.play_round(all_pass)
     dig(edit game, [best.pipe])
     expect game.coins(:you) - idle.coins(:you) == best.gain - best.pipe.gauge.price
   }
@@ -94,7 +95,7 @@ test "the estimate for competitors is what they then gain or lose between them" 
 }
 
 fn rivals_coins_after(take game: Game, bids: [Bid]) -> Int {
-  game.play_round(bids)
+  game.play_round(bidding(bids))
   game.coins(:ember) + game.coins(:flint)
 }
 
@@ -107,7 +108,7 @@ data Aftermath {
 
 fn aftermath(take game: Game, bids: [Bid]) -> Aftermath {
   order = game.order()
-  game.play_round(bids)
+  game.play_round(bidding(bids))
   cold = grid.junctions.map(site => game.town.houses[site] - game.flow.warm_at(site))
   var diggable = Set<Street>(), is_steady = true
   for _ in 0..min(4, game.rounds_left()) {
@@ -117,7 +118,7 @@ fn aftermath(take game: Game, bids: [Bid]) -> Aftermath {
       if game.ground.is_thawed(street) and game.pipe_in(street) is none { diggable.add(street) }
     }
 
-    game.play_round([])
+    game.play_round(all_pass)
   }
 
   customers = grid.junctions
@@ -166,10 +167,11 @@ test "in a snap, a lagging's estimate is what the firms then earn, if nobody els
     found = Firm.all.flat_map(firm => estimate_lags(game, firm))
     if game.weather() == :snap {
       var idle = copy game
-      idle.play_round([])
+      idle.play_round(all_pass)
       for tried in found {
-        var lagged = copy game
-        lagged.play_round([], [tried.lag])
+        var lagged = copy game, moves = all_pass
+        moves[Int(tried.lag.firm)] = :lag(tried.lag)
+        lagged.play_round(moves)
         changes = Firm.all.map(firm => lagged.coins(firm) - idle.coins(firm))
         own = changes[Int(tried.lag.firm)]
         expect own == tried.gain - 10 and changes.sum() - own == tried.others_gain
@@ -177,12 +179,12 @@ test "in a snap, a lagging's estimate is what the firms then earn, if nobody els
       }
     }
 
-    bids = best_earners(game).map(lowest_bid)
+    var moves = bidding(best_earners(game).map(lowest_bid))
     if rng.below(3) == 0 and rng.choice(found) is some(chosen) {
-      game.play_round(bids.filter(bid => bid.pipe.owner != chosen.lag.firm), [chosen.lag])
-    } else {
-      game.play_round(bids)
+      moves[Int(chosen.lag.firm)] = :lag(chosen.lag)
     }
+
+    game.play_round(moves)
   }
 
   expect compared >= 20

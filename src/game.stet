@@ -1,11 +1,12 @@
 // The state of a game, and the one way that it changes: by playing a round.
-import ./auction { Bid, is_one_per_firm, lowest_bid }
+import ./auction { Bid, lowest_bid }
+import ./dispatch
 import ./firms { Firm, Order, firm_count }
 import ./flow { Flow }
 import ./grid { Street }
 import ./ground { Frost, Ground }
 import ./ledger { Ledger, income, records, tolls_cancel_out, trade }
-import ./dispatch
+import ./moves { Move, Moves, Turn, bids_to_lay, lags_in, turns_of }
 import ./pipes { Lag, Pipe, after_lagging, lagging_price, possible_pipes }
 import ./town { Town }
 import ./weather { Weather }
@@ -13,26 +14,13 @@ import ./weather { Weather }
 pub const round_count = 12
 pub const starting_coins = 60
 
-// What a firm does with a round, unless it passes.
-pub type Move = bid(Bid) | lag(Lag)
-
-pub fn bid_in(move: Move?) -> Bid? {
-  if move is some(:bid(bid)) { bid } else { none }
-}
-
-pub fn lag_in(move: Move?) -> Lag? {
-  if move is some(:lag(lag)) { lag } else { none }
-}
-
 // What happened in one round.
-pub data Round {
-  weather: Weather,
-  bids: List<Bid>,
-  second_choice: Bid?,  // This is the one that the player named, whether or not it was dug.
-  winners: List<Bid>,
-  laid: List<Bid>,  // These are the winners, and then the second choice if it was dug.
-  lags: List<Lag>,
-  ledger: Ledger,
+pub data Round { weather: Weather, turns: [Turn; firm_count], ledger: Ledger }
+
+pub fn Round.turn(self, firm: Firm) -> Turn { @turns[Int(firm)] }
+
+pub fn Round.laid_in(self, street: Street) -> Bid? {
+  @turns.filter_map(turn => turn.laid).first_where(bid => bid.pipe.street == street)
 }
 
 pub type Game {
@@ -74,6 +62,10 @@ pub fn Game.round(self) -> Size { @history.size + 1 }
 pub fn Game.rounds_left(self) -> Int { round_count - @history.size }
 
 pub fn Game.is_over(self) -> Bool { @rounds_left() <= 0 }
+
+pub fn Game.latest_round(self) -> read Round {
+  @history.last() else panic("a round has been played")
+}
 
 // The weather of the round that's played next.
 pub fn Game.weather(self) -> Weather { @town.forecast.weather_in(@round()) }
@@ -164,72 +156,40 @@ pub fn Game.legal_lags(self, firm: Firm) -> List<Lag> {
   @pipes.map(pipe => Lag { street: pipe.street, firm }).filter(lag => @lag_refusal(lag) is none)
 }
 
-// The move is this firm's, and it's legal.
+// The move is this firm's, and it's legal. A second choice is at its list price, and would be a
+// legal bid by itself.
 pub spec fn Game.allows_move(self, firm: Firm, move: Move) -> Bool {
-  match move {
-    :bid(bid) => bid.pipe.owner == firm and @allows(bid)
-    :lag(lag) => lag.firm == firm and @allows_lag(lag)
+  move.is_by(firm) and match move {
+    :pass => true
+    :bid(bid, none) => @allows(bid)
+    :bid(bid, some(second)) =>
+      @allows(bid) and @allows(second) and second.price == second.pipe.gauge.price
+    :lag(lag) => @allows_lag(lag)
   }
 }
 
-// A second choice is the player's, at its list price, and would be a legal bid by itself.
-pub spec fn Game.allows_second_choice(self, second_choice: Bid?) -> Bool {
-  second = second_choice else return true
-  second.pipe.owner == :you and second.price == second.pipe.gauge.price and @allows(second)
-}
-
-// A firm that lags a pipe neither bids nor lags another.
-spec fn is_sole_move(lags: [Lag], bids: [Bid]) -> Bool {
-  every j, lag in lags {
-    (every i in 0..j { lags[i].firm != lag.firm })
-      and every bid in bids { bid.pipe.owner != lag.firm }
-  }
-}
-
-spec fn spent_on_lagging(firm: Firm, lags: [Lag]) -> Int {
-  lags.sum(lag => if lag.firm == firm { 10 } else { 0 })
-}
-
-spec fn spent_by(firm: Firm, laid: [Bid]) -> Int {
-  laid.sum(bid => if bid.pipe.owner == firm { bid.price } else { 0 })
+spec fn cost_of(turn: Turn) -> Int {
+  (turn.laid?.price else 0) + if turn.move is :lag(_) { 10 } else { 0 }
 }
 
 spec fn Game.all_coins(self) -> Int { @coins(:you) + @coins(:ember) + @coins(:flint) }
 
 // Pipes are lagged, the winners dig, the player's second choice may be dug, the steam flows, the
 // firms are paid, and then the ground thaws or freezes.
-pub fn Game.play_round(edit self, bids: [Bid], lags: [Lag] = [], second_choice: Bid? = none) {
-  proved require not @is_over() and is_one_per_firm(bids)
-  proved require every bid in bids { @allows(bid) }
-  proved require is_sole_move(lags, bids) and every lag in lags { @allows_lag(lag) }
-  proved require @allows_second_choice(second_choice)
-  proved require second_choice is none or any bid in bids { bid.pipe.owner == :you }
+pub fn Game.play_round(edit self, moves: Moves) {
+  proved require not @is_over()
+  proved require every firm: Firm { @allows_move(firm, moves[Int(firm)]) }
+  spec laid = bids_to_lay(moves, (old self).order())
   claim terminates
   claim @history.size == old @history.size + 1 and (old @history).is_prefix_of(@history)
 
-  // Every bid goes into the auction, and every move into the record.
-  claim @history.last() is some(round)
-    and round.bids == bids
-    and round.second_choice == second_choice
-    and round.lags == lags
-    and round.winners == auction.winners(bids, (old self).order())
+  // Every move goes into the record, with the pipe that came of it.
+  claim every firm: Firm {
+    @latest_round().turn(firm)
+      == Turn { move: moves[Int(firm)], laid: laid.first_where(bid => bid.pipe.owner == firm) }
+  }
 
-  claim @history.last() is some(round)
-    and (every winner in round.winners { bids.has(winner) })
-    and @pipes == after_lagging(old @pipes, lags) + round.laid.map(bid => bid.pipe)
-
-  // The second choice is laid, last of all, just when the player's bid has lost and no rival has
-  // won its street. Nothing else is laid but the winning bids.
-  claim @history.last() is some(round)
-    and if second_choice is some(second)
-        and (every bid in bids {
-          if bid.pipe.owner == :you { not round.winners.has(bid) }
-        })
-        and (every winner in round.winners { winner.pipe.street != second.pipe.street }) {
-          round.laid == round.winners + [second]
-        } else {
-          round.laid == round.winners
-        }
+  claim @pipes == after_lagging(old @pipes, lags_in(moves)) + laid.map(bid => bid.pipe)
 
   // No firm lays more than one pipe.
   claim every j in (old @pipes).size..@pipes.size {
@@ -241,7 +201,8 @@ pub fn Game.play_round(edit self, bids: [Bid], lags: [Lag] = [], second_choice: 
   claim every at, was in old @pipes {
     @pipes[at] == Pipe {
       ..was,
-      is_lagged: was.is_lagged or lags.has(Lag { street: was.street, firm: was.owner }),
+      is_lagged: was.is_lagged
+        or moves[Int(was.owner)] == :lag(Lag { street: was.street, firm: was.owner }),
     }
   }
 
@@ -249,31 +210,27 @@ pub fn Game.play_round(edit self, bids: [Bid], lags: [Lag] = [], second_choice: 
 
   // A firm's coins change by what the steam earned it, tolls included, by its lagging, and by the
   // price of a pipe only if it laid that pipe.
-  claim @history.last() is some(round) and every firm: Firm {
+  claim every firm: Firm {
     @coins(firm)
       == (old self).coins(firm)
-        + income(firm, @flow.loads, round.weather)
-        - spent_by(firm, round.laid)
-        - spent_on_lagging(firm, lags)
+        + income(firm, @flow.loads, @flow.weather)
+        - cost_of(@latest_round().turn(firm))
   }
 
   // No toll is lost on its way, and none is received that wasn't paid.
-  claim @history.last() is some(round)
-    and @all_coins()
-      == (old self).all_coins()
-        + trade(@flow.loads, round.weather)
-        - round.laid.sum(bid => bid.price)
-        - 10 * lags.size
+  claim @all_coins()
+    == (old self).all_coins()
+      + trade(@flow.loads, @flow.weather)
+      - @latest_round().turns.sum(cost_of)
 
   // The round's ledger tells the same story.
-  claim @history.last() is some(round) and every firm: Firm {
-    records(round.ledger.account(firm), firm, @flow.loads, round.weather)
+  claim every firm: Firm {
+    records(@latest_round().ledger.account(firm), firm, @flow.loads, @flow.weather)
   }
 
   // The forecast comes true. The prices and the thaw both go by the flow's weather.
-  claim @history.last() is some(round)
-    and round.weather == @flow.weather
-    and (round.weather == :snap) == @town.forecast.snaps.has(@history.size)
+  claim @latest_round().weather == @flow.weather
+    and (@flow.weather == :snap) == @town.forecast.snaps.has(@history.size)
 
   claim @town == old @town
   claim @flow == dispatch.route_steam(@town, @pipes, (old self).order(), (old self).weather())
@@ -281,64 +238,23 @@ pub fn Game.play_round(edit self, bids: [Bid], lags: [Lag] = [], second_choice: 
 
   order = @order()
   weather = @weather()
-  winners = auction.winners(bids, order)
-  laid = auction.with_second_choice(winners, second_choice)
-  pipes = after_lagging(@pipes, lags) + laid.map(bid => bid.pipe)
+  dug = bids_to_lay(moves, order)
+  pipes = after_lagging(@pipes, lags_in(moves)) + dug.map(bid => bid.pipe)
   flow = dispatch.route_steam(@town, pipes, order, weather)
-  ledger = Ledger.of(flow)
-
-  var purses = @purses_after_spending(laid, lags)
-  for firm in Firm.all { purses[Int(firm)] += ledger.account(firm).earnings() }
-
-  // Without this step, the claim about coins is proved only by the prover's longer search.
-  prove every firm: Firm {
-    purses[Int(firm)]
-      == @coins(firm)
-        + income(firm, flow.loads, weather)
-        - spent_by(firm, laid)
-        - spent_on_lagging(firm, lags)
-  }
-
+  round = Round { weather, turns: turns_of(moves, dug), ledger: Ledger.of(flow) }
   proof tolls_cancel_out(flow.loads, weather)
-  prove spent_by(:you, laid) + spent_by(:ember, laid) + spent_by(:flint, laid)
-    == laid.sum(bid => bid.price)
 
-  @purses = purses
+  @purses = @purses_after(round)
   @ground = @ground.after(flow)
   @pipes = pipes
   @flow = flow
-  @history.push(Round { weather, bids, second_choice, winners, laid, lags, ledger })
+  @history.push(round)
 }
 
-// What each firm has left once it has paid for this round's pipes and lagging.
-fn Game.purses_after_spending(self, laid: [Bid], lags: [Lag]) -> [Int; firm_count] {
-  proved require is_one_per_firm(laid) and is_sole_move(lags, laid)
-  proved require every bid in laid { bid.price <= @coins(bid.pipe.owner) }
-  proved require every lag in lags { @coins(lag.firm) >= 10 }
-  claim every firm: Firm {
-    result[Int(firm)] == @coins(firm) - spent_by(firm, laid) - spent_on_lagging(firm, lags)
-      and result[Int(firm)] >= 0
-  }
-
+fn Game.purses_after(self, round: Round) -> [Int; firm_count] {
   var purses = @purses
-  for done, bid in laid {
-    invariant every firm: Firm {
-      purses[Int(firm)] == @coins(firm) - spent_by(firm, laid[..done]) and purses[Int(firm)] >= 0
-    }
-
-    purses[Int(bid.pipe.owner)] -= bid.price
-  }
-
-  for done, lag in lags {
-    invariant every firm: Firm {
-      purses[Int(firm)]
-          == @coins(firm) - spent_by(firm, laid) - spent_on_lagging(firm, lags[..done])
-        and purses[Int(firm)] >= 0
-    }
-
-    // This is the firm's only move, so it still has the coins that it had.
-    prove spent_by(lag.firm, laid) == 0 and spent_on_lagging(lag.firm, lags[..done]) == 0
-    purses[Int(lag.firm)] -= lagging_price
+  for firm in Firm.all {
+    purses[Int(firm)] += round.ledger.account(firm).earnings() - round.turn(firm).spent()
   }
 
   purses

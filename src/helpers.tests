@@ -5,6 +5,7 @@ import ./estimates { Estimate, estimate_lags, estimate_trenches }
 import ./firms { Firm }
 import ./game { Game }
 import ./grid { Junction, Street }
+import ./moves { Moves }
 import ./pipes { Gauge, Lag, Pipe }
 import ./session { Session }
 import ./town { Houses, Town }
@@ -56,12 +57,21 @@ pub fn estimate_of(game: Game, planned: Pipe) -> Estimate {
     else panic("it should have an estimate")
 }
 
+pub const all_pass: Moves = [:pass, :pass, :pass]
+
+// These bids, with no second choice. The other firms pass.
+pub fn bidding(bids: [Bid]) -> Moves {
+  var moves = all_pass
+  for made in bids { moves[Int(made.pipe.owner)] = :bid(made, none) }
+  moves
+}
+
 // Plays a round in which each pipe's owner bids its list price.
-pub fn dig(edit game: Game, laid: [Pipe]) { game.play_round(laid.map(lowest_bid)) }
+pub fn dig(edit game: Game, laid: [Pipe]) { game.play_round(bidding(laid.map(lowest_bid))) }
 
 // Everybody passes, until this round is the next to be played.
 pub fn pass_until(edit game: Game, round: Int) {
-  while game.round() < round { game.play_round([]) }
+  while game.round() < round { game.play_round(all_pass) }
 }
 
 // For each firm that can dig, the pipe that would earn it the most in this round.
@@ -71,19 +81,21 @@ pub fn best_earners(game: Game) -> List<Pipe> {
 
 // Each of these firms lags or digs at random, though it mostly digs where that earns something.
 pub fn play_at_random(edit game: Game, movers: [Firm], edit rng: random.Rng) {
-  var bids = List<Bid>(), lags = List<Lag>()
+  var moves = all_pass
   for firm in movers {
     if rng.below(5) == 0 and rng.choice(estimate_lags(game, firm)) is some(chosen) {
-      lags.push(chosen.lag)
+      moves[Int(firm)] = :lag(chosen.lag)
       continue
     }
 
     is_careless = rng.below(4) == 0
     choices = estimate_trenches(game, firm).filter(found => is_careless or found.gain > 0)
-    if rng.choice(choices) is some(chosen) { bids.push(lowest_bid(chosen.pipe)) }
+    if rng.choice(choices) is some(chosen) {
+      moves[Int(firm)] = :bid(lowest_bid(chosen.pipe), none)
+    }
   }
 
-  game.play_round(bids, lags)
+  game.play_round(moves)
 }
 
 // A new game in this town, and the answer to the last of these lines.

@@ -25,7 +25,11 @@ test "a lagged pipe's owner is in lower case, and its customers aren't" {
   var game = Game.new(town_with([("D4", 2), ("E3", 1)]))
   laid = [pipe("D3-D4", :you, :wide), pipe("D3-E3", :ember), pipe("C3-D3", :flint)]
   dig(edit game, laid)
-  game.play_round([], [lag("D3-D4", :you), lag("D3-E3", :ember), lag("C3-D3", :flint)])
+  game.play_round([
+    :lag(lag("D3-D4", :you)),
+    :lag(lag("D3-E3", :ember)),
+    :lag(lag("C3-D3", :flint)),
+  ])
 
   drawn = draw(game).join("\n")
   expect drawn.contains("──f───[###]─e1→── (E)") and drawn.contains("║y2↓")

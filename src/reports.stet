@@ -16,7 +16,7 @@ pub fn forecast(game: Game) -> Text {
 
 // What came of each firm's move, and the round's ledger.
 pub fn latest_round(game: Game) -> Text {
-  round = game.history.last() else panic("a round has been played")
+  round = game.latest_round()
   heading: List<Text> = [
     "", "Warm houses", "Sales", "Pumping", "Tolls out", "Tolls in", "Earned", "Coins",
   ]
@@ -39,28 +39,26 @@ pub fn latest_round(game: Game) -> Text {
 }
 
 fn move_outcome(round: Round, firm: Firm) -> Text {
-  if round.lags.first_where(lag => lag.firm == firm) is some(lag) {
-    return "{firm.title} lagged {lag.street} for {lagging_price}."
+  turn = round.turn(firm)
+  match turn.move {
+    :pass => "{firm.title} passed."
+    :lag(lag) => "{firm.title} lagged {lag.street} for {lagging_price}."
+    :bid(bid, _) if turn.has_won() => "{describe_laying(bid)}."
+    :bid(bid, none) => describe_loss(round, bid)
+    :bid(bid, some(second)) => "{describe_loss(round, bid)}\n{second_choice_outcome(round, second)}"
   }
+}
 
-  bid = round.bids.first_where(bid => bid.pipe.owner == firm) else return "{firm.title} passed."
+fn describe_loss(round: Round, bid: Bid) -> Text {
   street = bid.pipe.street
-  winner = round.winners.first_where(winner => winner.pipe.street == street)
-    else panic("every street that gets a bid has a winner")
-  if winner == bid { return "{describe_laying(bid)}." }
-
+  winner = round.laid_in(street) else panic("every street that gets a bid has a winner")
   reason = if winner.price == bid.price { "lost the tie" } else { "lost" }
-  loss = "{firm.title} bid {bid.price} for {street}, and {reason}."
-  if round.second_choice is some(second) and second.pipe.owner == firm {
-    return "{loss}\n{second_choice_outcome(round, second)}"
-  }
-
-  loss
+  "{bid.pipe.owner.title} bid {bid.price} for {street}, and {reason}."
 }
 
 fn second_choice_outcome(round: Round, second: Bid) -> Text {
   street = second.pipe.street
-  laid = round.laid.first_where(bid => bid.pipe.street == street)
+  laid = round.laid_in(street)
     else panic("a lost bid's second choice is dug unless a rival won its street")
   if laid == second { return "{describe_laying(second)}, as your second choice." }
   "Your second choice, {street}, went to {laid.pipe.owner.title}."
@@ -81,7 +79,7 @@ pub fn ledger(game: Game) -> Text {
   for at, round in game.history {
     figures = Firm.all.flat_map(firm => {
       account = round.ledger.account(firm)
-      [account.warm_houses, account.earnings(), spent(round, firm)]
+      [account.warm_houses, account.earnings(), round.turn(firm).spent()]
     })
 
     rows.push(row_of("{at + 1}", figures))
@@ -90,11 +88,6 @@ pub fn ledger(game: Game) -> Text {
 
   rows.push(row_of("Total", totals))
   number_table(rows)
-}
-
-fn spent(round: Round, firm: Firm) -> Int {
-  round.laid.filter(bid => bid.pipe.owner == firm).sum(bid => bid.price)
-    + lagging_price * round.lags.count(lag => lag.firm == firm)
 }
 
 pub fn trenches(game: Game) -> Text {

@@ -1,9 +1,10 @@
-import ./auction { Bid, lowest_bid }
-import ./helpers { bid, dig, lag, pass_until, pipe, survey_after, town_with, with_snaps }
+import ./helpers {
+  all_pass, bid, bidding, dig, lag, pass_until, pipe, survey_after, town_with, with_snaps,
+}
 
 fn after_one_round(bids: [(Str, Firm, Int)]) -> Game {
   var game = Game.new(town_with([("C3", 3), ("B3", 2), ("E3", 1)]))
-  game.play_round(bids.map(((name, firm, price)) => bid(name, firm, price)))
+  game.play_round(bidding(bids.map(((name, firm, price)) => bid(name, firm, price))))
   game
 }
 
@@ -30,8 +31,11 @@ test "a lost tie is called one" {
 // Ember bids 25 for C3-D3, as Flint does, and has precedence over Flint.
 fn after_second_choice(offer: Int, second: Str) -> Game {
   var game = Game.new(town_with([]))
-  bids = [bid("C3-D3", :you, offer), bid("C3-D3", :ember, 25), bid("C3-D3", :flint, 25)]
-  game.play_round(bids, second_choice: lowest_bid(pipe(second, :you, :wide)))
+  game.play_round([
+    :bid(bid("C3-D3", :you, offer), second_choice: bid(second, :you, 35, :wide)),
+    :bid(bid("C3-D3", :ember, 25), none),
+    :bid(bid("C3-D3", :flint, 25), none),
+  ])
   game
 }
 
@@ -69,7 +73,7 @@ test "the report says what came of a lost bid's second choice, and the ledger wh
 
 test "the ledger adds up the rounds" {
   var game = after_one_round([("C3-D3", :ember, 25)])
-  game.play_round([bid("D3-E3", :flint, 20)])
+  game.play_round(bidding([bid("D3-E3", :flint, 20)]))
   expect ledger(game) == """
               You                  Ember                  Flint
     Round    Warm  Earned  Spent    Warm  Earned  Spent    Warm  Earned  Spent
@@ -97,7 +101,7 @@ test "the survey leaves out a trench that only leads somewhere, once it's too la
   pass_until(edit game, round: 11)
   expect trenches(game).contains("C3-D3 narrow")
 
-  game.play_round([])
+  game.play_round(all_pass)
   expect trenches(game).starts_with("No trench")
 }
 
@@ -127,7 +131,7 @@ fn two_pipes_south(snaps: [Int]) -> Game {
   var game = Game.new(with_snaps(town_with([("D4", 2), ("D5", 3)]), snaps))
   dig(edit game, [pipe("D3-D4", :you)])
   dig(edit game, [pipe("D4-D5", :ember)])
-  game.play_round([])
+  game.play_round(all_pass)
   game
 }
 
@@ -145,7 +149,7 @@ test "the survey lists the best lagging first, and none that's idle or done" {
   for name in ["C3-D3", "D3-E3", "D3-D4"] { dig(edit game, [pipe(name, :you)]) }
   expect streets_to_lag(game) == ["D3-D4", "C3-D3"]
 
-  game.play_round([], [lag("D3-D4", :you)])
+  game.play_round([:lag(lag("D3-D4", :you)), :pass, :pass])
   expect streets_to_lag(game) == ["C3-D3"]
 }
 
@@ -155,10 +159,10 @@ fn streets_to_lag(game: Game) -> List<Text> {
 
 test "the survey lists no lagging that the player can't afford, but still counts the snaps" {
   var game = Game.new(with_snaps(town_with([("D4", 1)]), [11, 12]))
-  game.play_round([bid("D3-D4", :you, 40)])
+  game.play_round(bidding([bid("D3-D4", :you, 40)]))
   expect streets_to_lag(game) == ["D3-D4"]
 
-  game.play_round([bid("D3-E3", :you, game.coins(:you))])
+  game.play_round(bidding([bid("D3-E3", :you, game.coins(:you))]))
   expect game.coins(:you) == 3
   expect lagging(game) == """
     No pipe that you could lag now would earn you more in a snap.

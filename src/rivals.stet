@@ -4,7 +4,8 @@ import random
 import ./auction { Bid, lowest_bid }
 import ./estimates { Estimate, LagEstimate, estimate_lags, estimate_trenches }
 import ./firms { Firm }
-import ./game { Game, Move }
+import ./game { Game }
+import ./moves { Move }
 import ./pipes { Gauge, Pipe, Tariff, lagging_price }
 import ./rival_guesses { RivalGuess, others_guess, own_guess }
 
@@ -38,32 +39,32 @@ data Appraisal {
 // The rounds that it usually takes for the pipes to reach beyond a new one.
 const traffic_delay = 3
 
-// The firm's move for this round, or none if nothing would pay for itself. Chance picks the street
-// and the premium, since a sealed bid that could be worked out would always be beaten by a coin.
-pub fn choose_move(game: Game, firm: Firm, edit rng: random.Rng) -> Move? {
+// The firm's move for this round, which is a pass if nothing would pay for itself. Chance picks the
+// street and the premium, since a sealed bid that could be worked out would always lose by a coin.
+pub fn choose_move(game: Game, firm: Firm, edit rng: random.Rng) -> Move {
   // A rival never bids on a trench that it can't afford or legally dig, and lags by the same rules
   // as the player.
-  claim if result is some(move) { game.allows_move(firm, move) }
+  claim game.allows_move(firm, result)
 
   // It lags nothing but the pipe that it expects more than the price back from.
-  claim if result is some(:lag(lag)) { best_lagging(game, firm, temper_of(firm))?.lag == lag }
+  claim if result is :lag(lag) { best_lagging(game, firm, temper_of(firm))?.lag == lag }
 
   temper = temper_of(firm)
   choices = shortlist(game, firm, temper)
   if best_lagging(game, firm, temper) is some(best) {
     value = lagging_worth(best, temper, game.snaps_left())
     if choices.all(choice => worth(choice, temper, game.rounds_left()) < value) {
-      return Move.lag(best.lag)
+      return :lag(best.lag)
     }
   }
 
-  if choices.is_empty() { return none }
+  if choices.is_empty() { return :pass }
   chosen = choices[rng.below(choices.size)]
   bid = lowest_bid(chosen.pipe)
-  if not may_be_contested(game, chosen.pipe) { return Move.bid(bid) }
+  if not may_be_contested(game, chosen.pipe) { return :bid(bid, none) }
 
   most = max(worth(chosen, temper, game.rounds_left()) * temper.nerve / 100, 1)
-  Move.bid(Bid { ..bid, price: min(bid.price + rng.between(1, most), game.coins(firm)) })
+  :bid(Bid { ..bid, price: min(bid.price + rng.between(1, most), game.coins(firm)) }, none)
 }
 
 fn best_lagging(game: Game, firm: Firm, temper: Temper) -> LagEstimate? {

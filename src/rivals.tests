@@ -1,13 +1,20 @@
-import ./game { bid_in, lag_in, starting_coins }
-import ./helpers { at, bid, dig, estimate_of, lag, pass_until, pipe, town_with, with_snaps }
+import ./game { starting_coins }
+import ./helpers {
+  all_pass, at, bid, bidding, dig, estimate_of, lag, pass_until, pipe, town_with, with_snaps,
+}
+import ./moves { bids_in, lags_in }
 import ./town { Houses, Town }
 
 fn all_in(game: Game, name: Str, firm: Firm) -> Bid { bid(name, firm, game.coins(firm)) }
 
 // Tries several rolls of the dice.
-fn move_of(game: Game, firm: Firm) -> Move? {
+fn move_of(game: Game, firm: Firm) -> Move {
   var rng = random.new(each(0..5))
   choose_move(game, firm, edit rng)
+}
+
+fn bid_in(move: Move) -> Bid? {
+  if move is :bid(made, _) { made } else { none }
 }
 
 fn bid_of(game: Game, firm: Firm) -> Bid? { bid_in(move_of(game, firm)) }
@@ -35,7 +42,7 @@ test "a rival raises its bid for a street that another firm wants" {
 
 test "a rival bids the list price for a street that only it can afford" {
   var game = Game.new(town_with([("E3", 3)]))
-  game.play_round([all_in(game, "C3-D3", :you), all_in(game, "D2-D3", :flint)])
+  game.play_round(bidding([all_in(game, "C3-D3", :you), all_in(game, "D2-D3", :flint)]))
   expect bid_of(game, :ember) == lowest_bid(pipe("D3-E3", :ember))
 }
 
@@ -108,7 +115,7 @@ test "Flint bids more than Ember for a contested street" {
 test "a rival passes when a pipe can't pay for itself before spring" {
   var game = Game.new(town_with([("E3", 1)]))
   pass_until(edit game, round: 12)
-  expect move_of(game, :ember) is none
+  expect move_of(game, :ember) == :pass
 }
 
 test "a rival rates a trench by the weather that's still to come" {
@@ -123,8 +130,8 @@ test "a rival rates a trench by the weather that's still to come" {
 
 test "a rival that has spent everything passes" {
   var game = Game.new(town_with([("E3", 3)]))
-  game.play_round([all_in(game, "C3-D3", :ember)])
-  expect move_of(game, :ember) is none
+  game.play_round(bidding([all_in(game, "C3-D3", :ember)]))
+  expect move_of(game, :ember) == :pass
 }
 
 // The firm has a pipe to D4's three houses, and it's round 4. Lagging it would earn the firm 4 in
@@ -139,7 +146,7 @@ fn with_pipe_to_lag(firm: Firm, snaps: [Int], east: Houses = 0) -> Game {
 test "a rival lags only if the snaps that are left would bring back more than 10" {
   rival = each(Firm.ember, :flint)
   expect move_of(with_pipe_to_lag(rival, [4, 11, 12]), rival) == Move.lag(lag("D3-D4", rival))
-  expect move_of(with_pipe_to_lag(rival, [3, 11, 12]), rival) is none
+  expect move_of(with_pipe_to_lag(rival, [3, 11, 12]), rival) == :pass
 }
 
 test "a rival doesn't lag just to break even" {
@@ -147,7 +154,7 @@ test "a rival doesn't lag just to break even" {
   var game = Game.new(with_snaps(town_with([("D4", 1)]), [8, 9, 10, 11, 12]))
   dig(edit game, [pipe("D3-D4", :ember)])
   expect estimate_lags(game, :ember).map(found => found.gain) == [2]
-  expect move_of(game, :ember) is none
+  expect move_of(game, :ember) == :pass
 }
 
 test "a rival digs or lags, whichever is worth more" {
@@ -160,7 +167,7 @@ test "a rival digs or lags, whichever is worth more" {
   ]))
   dig(edit game, [pipe("D3-D4", :ember, :wide)])
   dig(edit game, [pipe("D4-D5", :you), pipe("C4-D4", :flint)])
-  game.play_round([])
+  game.play_round(all_pass)
   expect shortlist(game, :ember, :eager).any(choice => choice.pipe == pipe("D3-E3", :ember))
   expect move_of(game, :ember) == Move.lag(lag("D3-D4", :ember))
 }
@@ -169,11 +176,11 @@ test "over a whole winter, every firm makes money and most houses get warm" {
   set_time_limit(120s)
   var game = Game.new(Town.generate(each(1..=3))), rng = random.new(1)
   while not game.is_over() {
-    moves = Firm.all.map(firm => choose_move(game, firm, edit rng))
-    (bids, lags) = (moves.filter_map(bid_in), moves.filter_map(lag_in))
-    expect bids.all(bid => game.refusal(bid) is none)
-    expect lags.all(wanted => game.lag_refusal(wanted) is none)
-    game.play_round(bids, lags)
+    var moves = all_pass
+    for firm in Firm.all { moves[Int(firm)] = choose_move(game, firm, edit rng) }
+    expect bids_in(moves).all(made => game.refusal(made) is none)
+    expect lags_in(moves).all(wanted => game.lag_refusal(wanted) is none)
+    game.play_round(moves)
   }
 
   expect Firm.all.all(firm => game.coins(firm) > 2 * starting_coins)

@@ -4,8 +4,9 @@ import ./auction { Bid }
 import ./commands
 import ./dispatch { boiler_steam }
 import ./firms { Firm }
-import ./game { Game, LagRefusal, Move, Refusal, Round, bid_in, lag_in, round_count }
+import ./game { Game, LagRefusal, Refusal, round_count }
 import ./map
+import ./moves { Move }
 import ./pipes { Gauge, Lag, Tariff, lagging_price }
 import ./reports
 import ./rivals
@@ -35,36 +36,16 @@ pub fn Session.prompt(self) -> Text {
 pub fn Session.respond(edit self, line: Str) -> Text {
   require not @is_over()
 
-  // A pass, a legal bid or a legal lag plays one round, and any other line leaves the game as it
-  // was. With a second choice, each of the two has to be legal by itself.
-  claim if commands.parse(line) returns command {
-    match command {
-      :pass => is_next_round(old @game, @game, none, none)
-      :bid(bid, second) if (old @game).allows(bid) and (old @game).allows_second_choice(second) =>
-        is_next_round(old @game, @game, Move.bid(bid), second)
-      :lag(lag) if (old @game).allows_lag(lag) =>
-        is_next_round(old @game, @game, Move.lag(lag), none)
-      else => @game == old @game
-    }
+  // A legal move plays one round, and any other line leaves the game as it was.
+  claim if commands.parse(line) returns :move(move) and (old @game).allows_move(:you, move) {
+    is_next_round(old @game, @game, move)
   } else {
     @game == old @game
   }
 
   command = commands.parse(line) catch mistake { return mistake.message }
   match command {
-    :bid(bid, second_choice) => {
-      if @game.refusal(bid) is some(refusal) { return explain(refusal, bid, @game) }
-      if second_choice is some(second) and @game.refusal(second) is some(refusal) {
-        return explain(refusal, second, @game)
-      }
-
-      @play(Move.bid(bid), second_choice)
-    }
-    :lag(lag) => {
-      if @game.lag_refusal(lag) is some(refusal) { return explain_lag(refusal, lag, @game) }
-      @play(Move.lag(lag))
-    }
-    :pass => @play(none)
+    :move(move) => objection(move, @game) else @play(move)
     :survey => "{reports.trenches(@game)}\n\n{reports.lagging(@game)}"
     :forecast => reports.forecast(@game)
     :map => @map_with_key()
@@ -79,38 +60,26 @@ pub fn Session.respond(edit self, line: Str) -> Text {
 
 // One round was played. Each rival was asked for its move in the game as it stood, and the round
 // had exactly what they and the player chose.
-spec fn is_next_round(earlier: Game, later: Game, yours: Move?, second_choice: Bid?) -> Bool {
+spec fn is_next_round(earlier: Game, later: Game, yours: Move) -> Bool {
   later.history.size == earlier.history.size + 1
-    and later.history.last() is some(round)
-    and has_made(:you, yours, round)
-    and round.second_choice == second_choice
-    and has_heard(:ember, earlier, round)
-    and has_heard(:flint, earlier, round)
+    and later.latest_round().turn(:you).move == yours
+    and has_chosen(:ember, earlier, later.latest_round().turn(:ember).move)
+    and has_chosen(:flint, earlier, later.latest_round().turn(:flint).move)
 }
 
-spec fn has_heard(rival: Firm, game: Game, round: Round) -> Bool {
+spec fn has_chosen(rival: Firm, game: Game, move: Move) -> Bool {
   any rivals.choose_move(seen, firm, _) returned choice {
-    seen == game and firm == rival and has_made(rival, choice, round)
+    seen == game and firm == rival and choice == move
   }
 }
 
-// The round has this move from the firm, and no other.
-spec fn has_made(firm: Firm, move: Move?, round: Round) -> Bool {
-  round.bids.first_where(bid => bid.pipe.owner == firm) == bid_in(move)
-    and round.lags.first_where(lag => lag.firm == firm) == lag_in(move)
-}
-
-fn Session.play(edit self, yours: Move?, second_choice: Bid? = none) -> Text {
-  proved require not @game.is_over()
-  proved require if yours is some(move) { @game.allows_move(:you, move) }
-  proved require @game.allows_second_choice(second_choice)
-  proved require second_choice is none or yours is some(:bid(_))
-  claim is_next_round(old @game, @game, yours, second_choice)
+fn Session.play(edit self, yours: Move) -> Text {
+  proved require not @game.is_over() and @game.allows_move(:you, yours)
+  claim is_next_round(old @game, @game, yours)
 
   embers = rivals.choose_move(@game, :ember, edit @rng)
   flints = rivals.choose_move(@game, :flint, edit @rng)
-  moves = [yours, embers, flints]
-  @game.play_round(moves.filter_map(bid_in), moves.filter_map(lag_in), second_choice)
+  @game.play_round([yours, embers, flints])
 
   report = "{reports.latest_round(@game)}\n\n{@drawn_map()}"
   if not @game.is_over() { return report }
@@ -123,6 +92,19 @@ fn Session.drawn_map(self) -> Text {
 }
 
 fn Session.map_with_key(self) -> Text { "{map.key.join("\n")}\n\n{@drawn_map()}" }
+
+// Why the player can't make this move, or none if it's legal.
+fn objection(move: Move, game: Game) -> Text? {
+  match move {
+    :pass => none
+    :bid(bid, second_choice) => {
+      if game.refusal(bid) is some(refusal) { return explain(refusal, bid, game) }
+      second = try second_choice
+      explain(try game.refusal(second), second, game)
+    }
+    :lag(lag) => explain_lag(try game.lag_refusal(lag), lag, game)
+  }
+}
 
 fn explain(refusal: Refusal, bid: Bid, game: Game) -> Text {
   pipe = bid.pipe

@@ -1,4 +1,8 @@
-import ./helpers { after_lines, bid, pipe, street, town_with }
+import ./helpers { after_lines, bid, bidding, pipe, street, town_with }
+
+fn latest_moves(session: Session) -> List<Move> {
+  session.game.latest_round().turns.map(turn => turn.move)
+}
 
 test "each rival's choice is played in every round of a real game" {
   set_time_limit(120s)
@@ -8,16 +12,15 @@ test "each rival's choice is played in every round of a real game" {
     chosen = [Firm.ember, :flint].map(rival => rivals.choose_move(session.game, rival, edit rng))
 
     _ = session.respond("pass")
-    expect session.game.history.last()?.bids == chosen.filter_map(bid_in)
-    expect session.game.history.last()?.lags == chosen.filter_map(lag_in)
+    expect latest_moves(session) == [Move.pass][..] + chosen
   }
 
   // Rivals that never chose anything would pass the test above.
   for rival in [Firm.ember, :flint] {
-    expect session.game.history.count(round => round.bids.any(bid => bid.pipe.owner == rival)) >= 6
+    expect session.game.history.count(round => round.turn(rival).move is :bid(_, _)) >= 6
   }
 
-  expect session.game.history.any(round => not round.lags.is_empty())
+  expect session.game.history.any(round => round.turns.any(turn => turn.move is :lag(_)))
 }
 
 test "the rivals bid the same whatever the player bids, or asks first" {
@@ -27,14 +30,14 @@ test "the rivals bid the same whatever the player bids, or asks first" {
   name = each("D2-D3", "C3-D3", "D3-E3", "D3-D4")
   _ = active.respond("bid {name} 60{each("", " or D3 E3")}")
 
-  yours = bid(name, :you, 60)
-  expect active.game.history[0].bids == [yours][..] + passive.game.history[0].bids
+  expect latest_moves(active)[0] is :bid(yours, _) and yours == bid(name, :you, 60)
+  expect latest_moves(active)[1..] == latest_moves(passive)[1..]
 }
 
 // You and Ember each own a pipe, in a town with no houses to earn from.
 fn with_pipe_and(coins: Int) -> Session {
   var session = Session { game: Game.new(town_with([])), rng: random.new(1) }
-  session.game.play_round([bid("D3-D4", :you, 60 - coins), bid("C3-D3", :ember, 20)])
+  session.game.play_round(bidding([bid("D3-D4", :you, 60 - coins), bid("C3-D3", :ember, 20)]))
   session
 }
 
@@ -59,7 +62,7 @@ test "lagging with 10 coins plays the round, and shows in the report, the map an
 
 test "the survey lists lagging under the trenches, even if there are none" {
   var session = Session { game: Game.new(town_with([("D4", 1)])), rng: random.new(1) }
-  session.game.play_round([bid("D3-D4", :you, 60)])
+  session.game.play_round(bidding([bid("D3-D4", :you, 60)]))
   listing = session.respond("survey")
   expect listing.starts_with("No trench") and listing.contains("\nD3-D4     10   +1      +1\n")
 }
