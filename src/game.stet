@@ -5,9 +5,10 @@ import ./firms { Firm, Order, firm_count }
 import ./flow { Flow }
 import ./grid { Street }
 import ./ground { Frost, Ground }
-import ./ledger { Ledger, income, records, tolls_cancel_out, trade }
+import ./ledger { Ledger, tolls_cancel_out }
 import ./moves { Move, Moves, Turn, bids_to_lay, lags_in, turns_of }
-import ./pipes { Lag, Pipe, after_lagging, lagging_price, possible_pipes }
+import ./pipes { Lag, Pipe, after_lagging, lagging_price, possible_pipes, promised_lagging_price }
+import ./round_rules
 import ./town { Town }
 import ./weather { Weather }
 
@@ -62,10 +63,6 @@ pub fn Game.round(self) -> Size { @history.size + 1 }
 pub fn Game.rounds_left(self) -> Int { round_count - @history.size }
 
 pub fn Game.is_over(self) -> Bool { @rounds_left() <= 0 }
-
-pub fn Game.latest_round(self) -> read Round {
-  @history.last() else panic("a round has been played")
-}
 
 // The weather of the round that's played next.
 pub fn Game.weather(self) -> Weather { @town.forecast.weather_in(@round()) }
@@ -130,9 +127,9 @@ pub fn Game.legal_pipes(self, firm: Firm) -> List<Pipe> {
   possible_pipes(firm).filter(pipe => @refusal(lowest_bid(pipe)) is none)
 }
 
-// The street has a bare pipe that's the firm's own, and the firm has 10 coins.
+// The street has a bare pipe that's the firm's own, and the firm has the coins.
 pub spec fn Game.allows_lag(self, lag: Lag) -> Bool {
-  @coins(lag.firm) >= 10 and any pipe in @pipes {
+  @coins(lag.firm) >= promised_lagging_price() and any pipe in @pipes {
     pipe.street == lag.street and pipe.owner == lag.firm and not pipe.is_lagged
   }
 }
@@ -168,12 +165,6 @@ pub spec fn Game.allows_move(self, firm: Firm, move: Move) -> Bool {
   }
 }
 
-spec fn cost_of(turn: Turn) -> Int {
-  (turn.laid?.price else 0) + if turn.move is :lag(_) { 10 } else { 0 }
-}
-
-spec fn Game.all_coins(self) -> Int { @coins(:you) + @coins(:ember) + @coins(:flint) }
-
 // Pipes are lagged, the winners dig, the player's second choice may be dug, the steam flows, the
 // firms are paid, and then the ground thaws or freezes.
 pub fn Game.play_round(edit self, moves: Moves) {
@@ -181,57 +172,13 @@ pub fn Game.play_round(edit self, moves: Moves) {
   proved require every firm: Firm { @allows_move(firm, moves[Int(firm)]) }
   spec laid = bids_to_lay(moves, (old self).order())
   claim terminates
-  claim @history.size == old @history.size + 1 and (old @history).is_prefix_of(@history)
-
-  // Every move goes into the record, with the pipe that came of it.
-  claim every firm: Firm {
-    @latest_round().turn(firm)
-      == Turn { move: moves[Int(firm)], laid: laid.first_where(bid => bid.pipe.owner == firm) }
-  }
-
-  claim @pipes == after_lagging(old @pipes, lags_in(moves)) + laid.map(bid => bid.pipe)
-
-  // No firm lays more than one pipe.
-  claim every j in (old @pipes).size..@pipes.size {
-    every i in (old @pipes).size..j { @pipes[i].owner != @pipes[j].owner }
-  }
-
-  // A pipe stays as it was, unless its own firm lags it. That lasts for good, and new pipes are
-  // bare.
-  claim every at, was in old @pipes {
-    @pipes[at] == Pipe {
-      ..was,
-      is_lagged: was.is_lagged
-        or moves[Int(was.owner)] == :lag(Lag { street: was.street, firm: was.owner }),
-    }
-  }
-
-  claim every pipe in @pipes[(old @pipes).size..] { not pipe.is_lagged }
-
-  // A firm's coins change by what the steam earned it, tolls included, by its lagging, and by the
-  // price of a pipe only if it laid that pipe.
-  claim every firm: Firm {
-    @coins(firm)
-      == (old self).coins(firm)
-        + income(firm, @flow.loads, @flow.weather)
-        - cost_of(@latest_round().turn(firm))
-  }
-
-  // No toll is lost on its way, and none is received that wasn't paid.
-  claim @all_coins()
-    == (old self).all_coins()
-      + trade(@flow.loads, @flow.weather)
-      - @latest_round().turns.sum(cost_of)
-
-  // The round's ledger tells the same story.
-  claim every firm: Firm {
-    records(@latest_round().ledger.account(firm), firm, @flow.loads, @flow.weather)
-  }
-
-  // The forecast comes true. The prices and the thaw both go by the flow's weather.
-  claim @latest_round().weather == @flow.weather
-    and (@flow.weather == :snap) == @town.forecast.snaps.has(@history.size)
-
+  claim round_rules.adds_just_the_laid_pipes(old self, self, laid)
+  claim round_rules.lays_one_pipe_per_firm_at_most(old self, self)
+  claim round_rules.changes_pipes_only_by_lagging(old self, self, moves)
+  claim round_rules.pays_each_firm(old self, self, moves, laid)
+  claim round_rules.loses_no_toll(old self, self, moves, laid)
+  claim round_rules.follows_the_forecast(self)
+  claim round_rules.records_the_round(old self, self, moves, laid)
   claim @town == old @town
   claim @flow == dispatch.route_steam(@town, @pipes, (old self).order(), (old self).weather())
   claim @ground == (old @ground).after(@flow)
@@ -242,6 +189,7 @@ pub fn Game.play_round(edit self, moves: Moves) {
   pipes = after_lagging(@pipes, lags_in(moves)) + dug.map(bid => bid.pipe)
   flow = dispatch.route_steam(@town, pipes, order, weather)
   round = Round { weather, turns: turns_of(moves, dug), ledger: Ledger.of(flow) }
+  proof round_rules.pays_for_one_pipe(dug)
   proof tolls_cancel_out(flow.loads, weather)
 
   @purses = @purses_after(round)
@@ -252,6 +200,11 @@ pub fn Game.play_round(edit self, moves: Moves) {
 }
 
 fn Game.purses_after(self, round: Round) -> [Int; firm_count] {
+  claim every firm: Firm {
+    result[Int(firm)]
+      == @coins(firm) + round.ledger.account(firm).earnings() - round.turn(firm).spent()
+  }
+
   var purses = @purses
   for firm in Firm.all {
     purses[Int(firm)] += round.ledger.account(firm).earnings() - round.turn(firm).spent()

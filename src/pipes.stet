@@ -29,6 +29,9 @@ pub data Lag { street: Street, firm: Firm }
 
 pub const lagging_price = 10
 
+// The claims state the price for themselves, so that a slip in `lagging_price` would fail them.
+pub spec fn promised_lagging_price() -> Int { 10 }
+
 // The same pipes in the same order, once this lagging is done.
 pub fn after_lagging(pipes: [Pipe], lags: [Lag]) -> List<Pipe> {
   pipes.map(pipe => {

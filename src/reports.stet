@@ -16,7 +16,7 @@ pub fn forecast(game: Game) -> Text {
 
 // What came of each firm's move, and the round's ledger.
 pub fn latest_round(game: Game) -> Text {
-  round = game.latest_round()
+  round = game.history.last() else panic("a round has been played")
   heading: List<Text> = [
     "", "Warm houses", "Sales", "Pumping", "Tolls out", "Tolls in", "Earned", "Coins",
   ]

@@ -6,7 +6,7 @@ import ./estimates { Estimate, LagEstimate, estimate_lags, estimate_trenches }
 import ./firms { Firm }
 import ./game { Game }
 import ./moves { Move }
-import ./pipes { Gauge, Pipe, Tariff, lagging_price }
+import ./pipes { Gauge, Pipe, Tariff, lagging_price, promised_lagging_price }
 import ./rival_guesses { RivalGuess, others_guess, own_guess }
 
 // Each of these is a percentage.
@@ -71,7 +71,7 @@ fn best_lagging(game: Game, firm: Firm, temper: Temper) -> LagEstimate? {
   claim if result is some(best) { best.lag.firm == firm and game.allows_lag(best.lag) }
 
   // The firm itself has to get more than the price back, whatever it would cost the others.
-  claim if result is some(best) { best.gain * game.snaps_left() > 10 }
+  claim if result is some(best) { best.gain * game.snaps_left() > promised_lagging_price() }
 
   snaps = game.snaps_left()
   estimate_lags(game, firm)

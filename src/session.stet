@@ -62,9 +62,10 @@ pub fn Session.respond(edit self, line: Str) -> Text {
 // had exactly what they and the player chose.
 spec fn is_next_round(earlier: Game, later: Game, yours: Move) -> Bool {
   later.history.size == earlier.history.size + 1
-    and later.latest_round().turn(:you).move == yours
-    and has_chosen(:ember, earlier, later.latest_round().turn(:ember).move)
-    and has_chosen(:flint, earlier, later.latest_round().turn(:flint).move)
+    and later.history.last() is some(round)
+    and round.turn(:you).move == yours
+    and has_chosen(:ember, earlier, round.turn(:ember).move)
+    and has_chosen(:flint, earlier, round.turn(:flint).move)
 }
 
 spec fn has_chosen(rival: Firm, game: Game, move: Move) -> Bool {

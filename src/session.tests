@@ -1,7 +1,7 @@
 import ./helpers { after_lines, bid, bidding, pipe, street, town_with }
 
 fn latest_moves(session: Session) -> List<Move> {
-  session.game.latest_round().turns.map(turn => turn.move)
+  (session.game.history.last() else panic("no round has been played")).turns.map(turn => turn.move)
 }
 
 test "each rival's choice is played in every round of a real game" {
