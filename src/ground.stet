@@ -1,6 +1,7 @@
 // The frost under each street. Heat belongs to nobody: it melts the same whoever leaked it.
-import ./flow { Flow, Line }
+import ./flow { Flow }
 import ./grid { Street }
+import ./pipes { Pipe }
 import ./town { yard }
 import ./weather { Weather }
 
@@ -14,11 +15,21 @@ data Patch { street: Street, frost: Frost }
 pub type Ground { patches: List<Patch> }
   claim every street: Street { @patches.map(patch => patch.street).has(street) }
 
-// The layers that melt in a round, by the heat that reaches a street. With none, one forms.
-table Heat | melts: Int {
-  strong   | 2
-  weak     | 1
-  absent   | -1
+// How much heat leaks from the yard, or from a pipe that carries steam.
+type Leak = full | faint
+
+table leak_in(weather: Weather, is_lagged: Bool) -> Leak {
+  :mild | false => :full
+  :mild | true  => :faint
+  :snap | _     => :faint
+}
+
+// The layers that a leak melts in a round, in a street that's `streets_away` from meeting it.
+table layers_melted(leak: Leak, streets_away: Int) -> Int {
+  :full  | 0 => 2
+  :full  | 1 => 1
+  :faint | 0 => 1
+  _      | _ => 0
 }
 
 // The boilers have been alight for two rounds when the game begins.
@@ -38,71 +49,8 @@ pub fn Ground.frost_at(self, street: Street) -> Frost {
 
 pub fn Ground.is_thawed(self, street: Street) -> Bool { @frost_at(street) == 0 }
 
-// Heat leaks from the yard, and from both ends of every pipe that carries steam. A street takes the
-// strongest that reaches it.
-fn heat_at(flow: Flow, street: Street) -> Heat {
-  if has_full_heat_within(flow, street, 0) { return :strong }
-  if has_full_heat_within(flow, street, 1) or meets_any_heat(flow, street) {
-    :weak
-  } else {
-    :absent
-  }
-}
-
-// Only the yard and bare pipes give their full heat, and only in mild weather.
-fn has_full_heat_within(flow: Flow, street: Street, reach: Int) -> Bool {
-  if flow.weather == :snap { return false }
-  street.distance_to(yard) <= reach
-    or flow.lines.any(line => not line.pipe.is_lagged and is_working_within(line, street, reach))
-}
-
-fn meets_any_heat(flow: Flow, street: Street) -> Bool {
-  street.distance_to(yard) <= 0 or flow.lines.any(line => is_working_within(line, street, 0))
-}
-
-fn is_working_within(line: Line, street: Street, reach: Int) -> Bool {
-  line.steam > 0 and min(street.distance_to(line.from), street.distance_to(line.to)) <= reach
-}
-
-// The layers that one source of heat melts in a street that's `gap` streets away.
-spec fn melt(weather: Weather, is_lagged: Bool, gap: Int) -> Int {
-  if weather == :snap or is_lagged {
-    return if gap <= 0 { 1 } else { 0 }
-  }
-
-  if gap <= 0 { 2 } else if gap <= 1 { 1 } else { 0 }
-}
-
-// The yard or some working pipe would melt that many layers by itself.
-spec fn is_melted_by(flow: Flow, street: Street, layers: Int) -> Bool {
-  melt(flow.weather, false, street.distance_to(yard)) >= layers or any line in flow.lines {
-    ends = line.pipe.street
-    gap = min(street.distance_to(ends.first), street.distance_to(ends.second))
-    line.steam > 0 and melt(flow.weather, line.pipe.is_lagged, gap) >= layers
-  }
-}
-
 // The ground after one round of this flow.
 pub fn Ground.after(self, flow: Flow) -> Ground {
-  // In any weather, every working pipe melts frost under the streets that meet it.
-  claim every street: Street {
-    every line in flow.lines {
-      if line.steam > 0 and min(street.distance_to(line.from), street.distance_to(line.to)) <= 0 {
-        result.frost_at(street) <= max(@frost_at(street) - 1, 0)
-      }
-    }
-  }
-
-  // A bare one in a mild round melts two layers there, and one under the next streets.
-  claim every street: Street {
-    every line in flow.lines {
-      gap = min(street.distance_to(line.from), street.distance_to(line.to))
-      if flow.weather == :mild and not line.pipe.is_lagged and line.steam > 0 and gap <= 1 {
-        result.frost_at(street) <= max(@frost_at(street) - 2 + gap, 0)
-      }
-    }
-  }
-
   // The yard is like a bare pipe. Heat doesn't add up, and a street that none reaches gains a
   // layer.
   claim every street: Street {
@@ -116,18 +64,72 @@ pub fn Ground.after(self, flow: Flow) -> Ground {
       }
   }
 
-  // A street with neither a working pipe nor the yard that near is frozen.
+  // The next two follow from that one today, but don't use `melt`. So they'd still catch a change,
+  // made to both it and the code, that let a working pipe thaw nothing or a distant street thaw.
+
+  // In any weather, every working pipe melts frost under the streets that meet it.
   claim every street: Street {
-    if result.frost_at(street) == 0 {
-      street.distance_to(yard) <= 1 or any line in flow.lines {
-        line.steam > 0 and min(street.distance_to(line.from), street.distance_to(line.to)) <= 1
-      }
+    if has_working_pipe_within(flow, street, 0) {
+      result.frost_at(street) <= max(@frost_at(street) - 1, 0)
     }
   }
 
-  Ground { patches: @patches.map(patch => patch.under(heat_at(flow, patch.street))) }
+  // A street is frozen unless it's at most one street away from a working pipe or the yard.
+  claim every street: Street {
+    if result.frost_at(street) == 0 {
+      street.distance_to(yard) <= 1 or has_working_pipe_within(flow, street, 1)
+    }
+  }
+
+  Ground { patches: @patches.map(patch => patch.after(strongest_melt(flow, patch.street))) }
 }
 
-fn Patch.under(self, heat: Heat) -> Patch {
-  Patch { ..self, frost: (@frost - heat.melts).clamp(0, deepest_frost) }
+// Heat leaks from the yard, and from both ends of every pipe that carries steam. A street takes the
+// strongest that reaches it.
+fn strongest_melt(flow: Flow, street: Street) -> Int {
+  claim result <= 2
+  claim (result >= 1) == is_melted_by(flow, street, 1)
+  claim (result >= 2) == is_melted_by(flow, street, 2)
+
+  var most = layers_melted(leak_in(flow.weather, is_lagged: false), street.distance_to(yard))
+  for line in flow.lines {
+    if line.steam == 0 { continue }
+    streets_away = min(street.distance_to(line.from), street.distance_to(line.to))
+    most = max(most, layers_melted(leak_in(flow.weather, line.pipe.is_lagged), streets_away))
+  }
+
+  most
+}
+
+// Where nothing melts, a layer forms.
+fn Patch.after(self, melted: Int) -> Patch {
+  frost = if melted > 0 { max(@frost - melted, 0) } else { min(@frost + 1, deepest_frost) }
+  Patch { ..self, frost }
+}
+
+// The rest of this file states the rule for the claims. It has to stay separate from the code
+// above, or one slip would change both.
+
+// The layers that one source of heat melts in a street that's `gap` streets away.
+spec fn melt(weather: Weather, is_lagged: Bool, gap: Int) -> Int {
+  if weather == :snap or is_lagged {
+    return if gap <= 0 { 1 } else { 0 }
+  }
+
+  if gap <= 0 { 2 } else if gap <= 1 { 1 } else { 0 }
+}
+
+// The yard or some working pipe would melt that many layers by itself.
+spec fn is_melted_by(flow: Flow, street: Street, layers: Int) -> Bool {
+  melt(flow.weather, false, street.distance_to(yard)) >= layers or any line in flow.lines {
+    line.steam > 0 and melt(flow.weather, line.pipe.is_lagged, gap_to(line.pipe, street)) >= layers
+  }
+}
+
+spec fn has_working_pipe_within(flow: Flow, street: Street, gap: Int) -> Bool {
+  any line in flow.lines { line.steam > 0 and gap_to(line.pipe, street) <= gap }
+}
+
+spec fn gap_to(pipe: Pipe, street: Street) -> Int {
+  min(street.distance_to(pipe.street.first), street.distance_to(pipe.street.second))
 }
