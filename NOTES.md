@@ -20,18 +20,10 @@
 
 ## Other rules that a player would notice
 
-### The town and the game
-- Every town has 42 houses, with two at each of three junctions next to the yard, which is in the
-  middle. At the start, only the yard's four streets are thawed.
-- Warm houses count only through what they pay. Firms with equal coins at the end share the win.
-- A mistake or a refused move doesn't use up the round. The end of the input ends the game, and
-  nothing is saved.
-
-### Moves
-- The order of the firms rotates each round, starting with you. It settles tied bids, and says who
-  sends steam first. A lost bid costs nothing.
-- A trench needn't touch the digger's own pipes. A pipe works in the round that it's laid. It can't
-  be widened, sold or removed, and frost doesn't harm it.
+### The town and the moves
+- The yard is in the middle of town, and three of the junctions next to it have two houses each. At
+  the start, only the yard's four streets are thawed.
+- A pipe can't be widened, sold or removed, and frost doesn't harm it.
 - A line with a second choice is read for mistakes first. Then each choice is checked as a bid, the
   first one first, against the town and your coins as they are before the round.
 - A second choice may name the bid's own street, though it can then never be dug. If your bid loses
@@ -40,7 +32,8 @@
   these reasons: no pipe, another firm's, already lagged, too few coins.
 
 ### Steam
-- Houses have no loyalty: all steam is routed afresh each round, and unsold steam isn't kept.
+- Houses have no loyalty: all steam is routed afresh each round, and unsold steam isn't kept. Warm
+  houses count toward winning only through what they pay.
 - Steam goes one way through a pipe in a round, which is the way that the first load went. Earlier
   loads aren't moved to make room, even if that would cost less in all or warm another house.
 - Of houses that cost the same to reach, a firm takes the first in reading order. Of paths that cost

@@ -1,15 +1,47 @@
 # Rival Steam Companies
 
-A pipe-laying contest in a frozen town, played a line at a time in a terminal that shows UTF-8. You
-and two computer firms, Ember and Flint, have 12 rounds and 60 coins each. The richest firm wins.
-You can dig only in thawed ground, and the heat from your pipes thaws it for your rivals too.
-Five rounds are cold snaps, which you can prepare for by lagging your pipes.
+This is a pipe-laying contest in a frozen town, which you play by typing lines in a terminal. You
+compete with two computer firms, Ember and Flint, to sell steam to the town's 42 houses. Each firm
+starts with 60 coins, and the richest after 12 rounds wins. Firms that end with equal coins share
+the win.
+
+You can dig only in thawed ground, and the heat from your pipes thaws it for your rivals too. Any
+firm can send steam through any pipe, but it pays a toll to the owner. Five rounds are cold snaps,
+which you can prepare for by lagging (insulating) your pipes.
+
+## Build it and play
+You need the Stet toolchain, and a terminal that shows UTF-8. Run these in the project's folder:
 
     stet build
-    tmp/main             # a random town
-    tmp/main --town 1    # the same town each time
+    tmp/main
 
-In town 1, type `survey`, and then `bid D3 D4 wide 45`. This is part of what you'll see:
+That starts a game in a random town. To play the same town each time, give its number, as in
+`tmp/main --town 1`. In each round, you may ask as many questions as you like, and then you make one
+move. A mistake or a refused move doesn't use up the round.
+
+| Type | To |
+|-|-|
+| `bid D3 D4` | Bid the list price of a narrow pipe, for the street from junction D3 to D4. |
+| `bid D3 D4 wide 45` | Choose the pipe's size, your offer or both. |
+| `bid D2 D3 or D3 D4` | Name a second choice, to dig if your bid loses. |
+| `lag D3 D4` | Lag your pipe in that street. |
+| `pass` | Make no bid in this round. |
+| `survey` | See what each trench would earn and open up, and what to lag. |
+| `forecast` | See which rounds are cold snaps. |
+| `map` | See the town, with the map's key. |
+| `ledger` | See each firm's warm houses, earnings and spending in every round so far. |
+| `help` or `?` | See the rules, the commands and the map's key. |
+| `quit` | Leave the game, as the end of the input also does. Nothing is saved. |
+
+Every command but `lag` can be shortened to its first letter. The ledger's Total adds up Warm over
+the rounds, as it does the other columns, so it can exceed 42.
+
+### An example
+This plays the first round in town 1, and leaves out the opening help:
+
+    echo 'bid D3 D4 wide 45' | tmp/main --town 1 | tail -n 23
+
+It prints:
 
     You laid a wide pipe in D3-D4 for 45.
     Ember laid a wide pipe in D2-D3 for 60.
@@ -21,33 +53,45 @@ In town 1, type `survey`, and then `bid D3 D4 wide 45`. This is part of what you
     Ember            1     14        1          0         3      16     16
     Flint            1     14        1          3         0      10     35
 
+        A          B          C          D          E          F          G
+    1  (o)   *4    +    *4  (oo)   *3  (oo)   *3    +    *4  (oo)   *4   (o)
+       *4         *4         *3          :         *3         *4         *4
     2  (o)   *4  (ooo)  *3    +   .... (EF)  .... (ooo)  *3    +    *4  (oo)
        *4         *4         *1          ║E2↑      *1         *4         *4
     3   +    *4   (o)   *1  (oo)  .... [###]══F═══  +    *1  (ooo)  *4   (o)
        *4         *4         *1          ║Y2↓      *1         *4         *4
     4 (oo)   *4  (ooo)  *3    +   .... (YY)  ....   +    *3    +    *4    +
+       *4         *4         *3          :         *3         *4         *4
+    5   +    *4    +    *4  (oo)   *3   (o)   *3  (ooo)  *4  (ooo)  *4    +
+    Warm houses: 4 of 42.
 
-`[###]` is the yard with all three boilers. `o` is a cold house, and a letter is a house that firm
-warms. `....` and `:` are thawed streets, and `*3` is three layers of frost. `║Y2↓` is your wide
-pipe, with two loads going south, and `║y2↓` is the same pipe once it's lagged. The commands are
-`bid`, `pass`, `survey`, `forecast`, `map`, `ledger`, `help` and `quit`, or their first letters, and
-`lag`. Both `map` and `help` give the map's key.
+    Round 2 of 12 (order: Ember, Flint, You). You have 41 coins. It's mild. Bid or pass?
+
+`[###]` is the yard, which has all three firms' boilers. `o` is a cold house, and a letter is a
+house that the firm with that initial warms. `+` is a junction with no houses. `....` and `:` are
+thawed streets, and `*3` is a street under three layers of frost. `║Y2↓` is your wide pipe, with two
+loads going south, and it would be `║y2↓` once you had lagged it. A narrow pipe has a single line.
 
 ## A round
-The forecast lists the cold snaps: round 3 or 4, 6 or 7, 9 or 10, and 11 and 12. The rest are mild.
+The forecast lists the cold snaps, which are round 3 or 4, 6 or 7, 9 or 10, and both 11 and 12. The
+other rounds are mild. The firms have an order, which settles tied bids and says who sends steam
+first. You are first in round 1, and after each round the first firm goes to the back.
 
-1. **Bids.** Each firm may make a sealed bid for any one thawed, empty street. The highest bidder
-   pays its bid and owns the pipe. A narrow pipe costs at least 20 and carries 5 loads, and a wide
-   one costs at least 35 and carries 12. Every pipe is laid bare. In place of a bid, a firm may lag
-   one of its own pipes for 10, as in `lag D3 D4`. That works in the same round, and lasts for good.
+1. **Bids.** Each firm may make a sealed bid for any one thawed, empty street, which needn't touch
+   its own pipes. The highest bidder pays its bid and owns the pipe, and a lost bid costs nothing. A
+   narrow pipe has a list price of 20 and carries 5 loads of steam, and a wide one has a list price
+   of 35 and carries 12. No bid can be below the list price. Every pipe is laid bare, and works in
+   the same round. In place of a bid, a firm may lag one of its own pipes for 10 coins. That too
+   works in the same round, and it lasts for good.
 
    Your bid may end with a second choice, as in `bid D2 D3 wide 40 or D3 D4`, which is narrow unless
    you add `wide`. If the bid loses, you lay that at its list price, as the round's last pipe. If a
    rival has won that street too, you lay nothing and pay nothing. Each choice has to be a legal bid
    by itself, so you don't need the coins for both. The rivals have no second choice.
-2. **Steam.** Each boiler makes 12 loads. The firms take turns to send one to a cold house, each by
-   its cheapest open path, for as long as that makes a profit. Each pipe on the way costs something
-   for pumping, and a borrowed pipe also costs a toll, which goes to its owner.
+2. **Steam.** Each boiler makes 12 loads, and one load warms one house for the round. The firms take
+   turns to send a load to a cold house, each by its cheapest open path, for as long as that makes a
+   profit. Each pipe on the way costs something for pumping, and a borrowed pipe also costs a toll,
+   which goes to its owner.
 
    | | A house pays | Pumping | Toll |
    |-|-|-|-|
@@ -60,10 +104,13 @@ The forecast lists the cold snaps: round 3 or 4, 6 or 7, 9 or 10, and 11 and 12.
    one layer, in the streets that meet it. In a snap, the yard and all pipes are that weak. A street
    takes the strongest heat that reaches it. If none does, it gains a layer, up to four.
 
-`survey` shows what each trench would earn in this round, and what it would open up, going by the
-forecast. Under that, it shows what lagging each of your pipes would earn if this round were a snap.
+## The survey
+`survey` lists trenches that you could dig. You and Rivals are what each would change in this
+round's earnings, if nobody else dug. Thaws counts the further streets that its heat would thaw,
+going by the forecast, and Traffic is a guess at the further loads that it might carry later. Under
+the trenches, the survey shows what lagging your pipes would earn if this round were a snap.
 
-## "Opens the way to"
+### "Opens the way to"
 This column of the survey names houses that a trench is needed to warm. It supposes this round's
 order, and that nobody else digs or lags. A junction's *next pipe* is a narrow pipe of yours in an
 empty street that meets it, and that could be dug in one of the next four rounds. It counts only in
@@ -86,66 +133,94 @@ a wide pipe is left out if it would only repeat the narrow one's figures. Rows g
 by houses named, most first.
 
 ## What's proved
+`stet prove` checks that these hold for every town and every move.
+
+### Steam
 - No pipe carries more than its capacity.
 - At every junction, the steam that comes in by pipe or from the boilers equals the steam that goes
   out by pipe or into houses.
+- Each load takes a path that was the cheapest open to its firm when it was sent. A pipe is open if
+  it has room and no steam is coming the other way.
+- No boiler sends more than it makes, and no house buys twice in a round.
+- No house stays cold that a firm with steam left could reach by open pipes at a profit, though
+  moving earlier loads might warm more.
+- Routing the steam always ends, and never crashes.
+
+### Coins
 - Each load pays one toll for each pipe that it borrows, out of its firm's coins and into those of
-  that pipe's owner. A firm starts with 60 coins, and they change by exactly its fares, pumping,
-  tolls, lagging and the pipes that it lays. Tolls never change the three firms' total.
-- No firm lays more than one pipe in a round, and it pays only for the one that it lays. Your second
-  choice is laid just when your bid has lost and no rival has won its street. It costs its list
-  price, and is the round's last pipe.
+  that pipe's owner. Tolls never change the three firms' total.
+- The firms start with the same coins, which change by exactly their fares, pumping, tolls, lagging
+  and the pipes that they lay. Nobody goes into debt.
+- The firms with the most coins win.
+
+### Moves
+- A pass, a legal bid or a legal lag plays exactly one round, and any other line leaves the game as
+  it was. Each rival is asked for its move, and the round has just the moves that the firms chose.
+- Your bid is accepted just when it's for a thawed, empty street, covers the pipe's price, and is
+  within your coins. With a second choice, it's accepted just when each of the two would be.
+- Every street that gets a bid goes to its highest bidder, and a tie goes to the firm that's earlier
+  in the order, which rotates each round.
+- Your second choice is laid just when your bid has lost and no rival has won its street. It costs
+  its list price, and is the round's last pipe.
+- No firm lays more than one pipe in a round, and no street gets two pipes.
 - A pipe is lagged only by its owner, only once, for 10 coins that it has, and never in a round in
-  which that firm bids. New pipes are bare, and a lagged one stays lagged. Your lagging is refused
-  only if the street has no bare pipe of yours, or you have under 10 coins.
+  which that firm bids. Your lagging is refused for no other reason.
+- New pipes are bare, and a lagged one stays lagged.
+
+### Weather and frost
 - A round is a snap just when the town's forecast says so, and its fares, pumping, tolls and thaw
   are those of that weather.
-- Every bid that a rival makes, and every bid of yours that's accepted, is for a thawed, empty
-  street, covers the pipe's price, and is within the bidder's coins. So is a second choice that's
-  accepted. No street gets two pipes, and nobody goes into debt.
-- A rival's survey covers every pipe that it could legally lay or lag. It shortlists only trenches
-  that it rates above their list price, but that it then bids from that shortlist is only tested. It
-  lags a pipe only if it estimates more than 10 coins back over the snaps that are left.
-- The houses that your survey names exist, and the trench alone would leave them cold in this round.
-  In some weather that's still to come, they'd be cold if nobody dug. That no other next pipe would
-  warm them, and that the survey finds and counts houses by its rule, is only tested.
-- Your survey picks only pipes that you could lay, and that by its figures earn something or name
-  houses. If it finds houses for any pipe that you could lay, that street has a row that names them,
-  at the same price or less. Sorting and printing the rows is only tested.
-- A pass, a legal bid or a legal lag plays exactly one round, and any other line leaves the game as
-  it was. A bid with a second choice is legal just when each of the two is. Each rival is asked for
-  its move in every round. That each firm's move then reaches the round unchanged is only tested.
-- Every street that gets a bid goes to its highest bidder, and a tie to the firm that's earlier in
-  the order, which rotates each round. The firms with the most coins win.
-- Each load takes a path that was the cheapest open to its firm when it was sent. A pipe is open if
-  it has room and no steam is coming the other way. No boiler sends more than it makes, and no house
-  buys twice. No house stays cold that a firm with steam left could reach by open pipes at a profit,
-  though moving earlier loads might warm more. Routing the steam always ends, and never crashes.
-- Every street's frost melts or grows exactly as described above, whoever owns the pipes. After a
-  round, a street is thawed only if it's at most one street away from a working pipe or the yard.
+- Every street's frost melts or grows exactly as described above, whoever owns the pipes.
+- Every pipe that carries steam melts frost under the streets that meet it. After a round, a street
+  is thawed only if it's at most one street away from such a pipe or the yard.
+
+### The rivals
+- A rival bids and lags only by the same rules as you, so it never bids on a trench that it can't
+  afford or legally dig.
+- It makes an estimate for every pipe that it could legally lay or lag.
+- It shortlists only trenches that it rates above their list price.
+- It lags a pipe only if it estimates more than 10 coins back over the snaps that are left.
+
+### Your survey
+- It picks only pipes that you could lay, and that by its figures earn something or name houses.
+- The houses that it names exist, and the trench alone would leave them cold in this round. In some
+  weather that's still to come, they'd be cold if nobody dug.
+- If it finds houses for any pipe that you could lay, it picks a pipe in that street that names
+  them, at the same price or less.
 
 ## Where the proofs stop
 - They cover the game's state, from a command that has been read to the end of its round.
-- They take the prices, capacities and other numbers from the code's own constants.
-- Once its bids are in, a round is proved to end, but not that its sums of coins can't overflow.
-  Surveys, choosing the rivals' moves and printing aren't proved to end or never to crash. The other
-  rules are proved for the rounds and surveys that do finish, and any arithmetic or index that isn't
-  proved safe is checked at run time.
+- The claims spell out the price of lagging, the pumping, the tolls and the layers that melt, so a
+  slip in those numbers would fail a proof. They take the others from the code's own constants, such
+  as the pipes' prices and capacities, the fares, the boilers' steam and the starting coins.
+- Once its moves are in, a round is proved to end, but not that its sums of coins can't overflow.
+- Surveys, choosing the rivals' moves and printing aren't proved to end or never to crash. The rules
+  above are proved for the rounds and surveys that do finish. Any arithmetic or index that isn't
+  proved safe is checked as the program runs.
 - They suppose that memory doesn't run out, and rely on the claims of Stet's own libraries.
 
 ## What's only tested
-- That the firms take turns at sending steam, and which of two equally cheap houses comes first.
-- That the numbers are the ones given above, the frost at the start, and that there are 12 rounds.
-- The rest of a survey's figures and rows. src/survey.tests compares the trench rows, their order
-  and their houses with a model that tries every next pipe, in each round of 20 games.
-  test/survey_time.py checks that three surveys take under a second each.
-- That a town and its moves go on playing the same game. test/replays.py has 41 on record.
-- The rivals' ratings and estimates, their count of the snaps that are left, and that they choose to
-  bid or lag at all, and sensibly. Flint's rating of a trench counts harm to the others as a gain.
-  test/rivals.py passes through 50 games, and checks that the rivals lag in most of them and that
-  24 or more houses end up warm on average.
-- Which reason a refusal gives, and that a bid is checked before its second choice.
-- Making towns and giving them forecasts, reading commands, and all that's printed. test/audit.py
-  plays 40 whole games against the built program, half of them with second choices. It checks
-  capacity, junctions, tolls, auctions, second choices, lagging, the weather, frost, the ledger and
-  the winner from the printed text, and that each rival bids in at least half of the rounds.
+`stet test --scripts` checks the rest on examples. It runs the tests in src/, and then the scripts
+in test/, which play the built program.
+
+- **The numbers.** Tests check the numbers that the proofs take from the code, the frost at the
+  start, the 12 rounds, and how a town gets its houses and its forecast.
+- **Taking turns.** Tests check that the firms take turns at sending steam, and which of two equally
+  cheap houses comes first.
+- **Commands.** Tests check how a line is read, which reason a refusal gives, and that a bid is
+  checked before its second choice.
+- **The rivals' judgment.** Tests check their estimates, their ratings and their count of the snaps
+  that are left. They also check that a rival bids from its shortlist, and that it chooses sensibly
+  between bidding, lagging and passing. test/rivals.py passes through 50 games, and checks that the
+  rivals lag in most of them and that 24 or more houses end up warm on average.
+- **The survey's figures.** Tests check each column, the order of the rows and which pipes are
+  listed for lagging. That includes finding and counting houses by the rule above, and that no other
+  next pipe would warm them. src/survey.tests compares the trench rows with a slow model that tries
+  every next pipe, in each round of 20 games. test/survey_time.py checks that three surveys take
+  under a second each.
+- **All that's printed.** test/audit.py plays 40 whole games, half of them with second choices. From
+  the printed text, it checks capacity, junctions, tolls, auctions, second choices, lagging, the
+  weather, frost, the ledger and the winner. It also checks that each rival bids in at least half of
+  the rounds.
+- **Replays.** test/replays.py has 41 games on record, and checks that each town and its moves still
+  play the same game.
