@@ -1,5 +1,4 @@
 // What a firm does with a round, and what comes of it.
-import arrays
 import ./auction { Bid, is_one_per_firm }
 import ./firms { Firm, Order, firm_count }
 import ./pipes { Lag, lagging_price }
@@ -80,8 +79,9 @@ fn second_choice_to_lay(move: Move, winners: [Bid]) -> Bid? {
 }
 
 pub fn turns_of(moves: Moves, laid: [Bid]) -> [Turn; firm_count] {
-  arrays.filled_by(at => Turn {
-    move: moves[at],
-    laid: laid.first_where(bid => Int(bid.pipe.owner) == at),
-  })
+  [turn_of(:you, moves, laid), turn_of(:ember, moves, laid), turn_of(:flint, moves, laid)]
+}
+
+fn turn_of(firm: Firm, moves: Moves, laid: [Bid]) -> Turn {
+  Turn { move: moves[Int(firm)], laid: laid.first_where(bid => bid.pipe.owner == firm) }
 }
